@@ -1,0 +1,35 @@
+// The months of a game, and their weather.
+
+pub const last_month = 30
+pub type Month = Int where 1 <= it <= last_month
+
+// `thirst` is how many drops of water a bed loses in the month.
+pub table Weather | label: Str | thirst: Size | effect: Str {
+  fair            | "Fair"     | 1            | "Each bed loses a drop of water."
+  hot             | "Hot"      | 2            | "Every bed will be dry by next month."
+  rain            | "Rain"     | 1            | "The rain has watered every bed."
+}
+
+table MonthOfYear | label: Str  | weather: Weather {
+  january         | "January"   | :fair
+  february        | "February"  | :fair
+  march           | "March"     | :rain
+  april           | "April"     | :hot
+  may             | "May"       | :hot
+  june            | "June"      | :rain
+  july            | "July"      | :rain
+  august          | "August"    | :fair
+  september       | "September" | :fair
+  october         | "October"   | :rain
+  november        | "November"  | :fair
+  december        | "December"  | :fair
+}
+
+fn month_of_year(month: Month) -> MonthOfYear { MonthOfYear.all[(month - 1) % 12] }
+
+pub fn weather_in(month: Month) -> Weather { month_of_year(month).weather }
+
+pub fn month_name(month: Month) -> Text { month_of_year(month).label }
+
+expect [1, 12, 13, 30].map(month => month_name(month)) == ["January", "December", "January", "June"]
+expect [1, 4, 6, 16].map(month => weather_in(month)) == [:fair, :hot, :rain, :hot]
