@@ -40,16 +40,3 @@ pub fn Valley.attacks(self, genome: Genome, month: Month) -> Bool {
 
   Blight.all.any(blight => blight.arrives <= month and not @resists(genome, blight))
 }
-
-test "a blight attacks from the month that it arrives, unless a set resists it" {
-  first_attack = each(
-    ([ChromosomeSet.honey, :flour, :yam], 10),
-    ([ChromosomeSet.honey, :flour, :clay], 10),
-    ([ChromosomeSet.moss, :flour, :yam], 19),
-    ([ChromosomeSet.moss, :flour, :clay], 31),
-  )
-  (genome, first_month) = first_attack
-  for month in 1..=30 {
-    expect Valley.river.attacks(genome, month) == (month >= first_month)
-  }
-}

@@ -1,0 +1,82 @@
+// The notebook lists every variety there has been. It's the only place where genes are kept, and
+// the only way to add to it is by a cross.
+import ./fruit { Flavor, Fruit, fruit_of, guess_flavor }
+import ./genetics { Genome, Throw, cross, is_child_of, is_fertile }
+import ./names { Name }
+
+// A variety is known by its position in the notebook.
+pub type VarietyId = Size
+
+pub data Parents { mother: VarietyId, father: VarietyId }
+
+pub data Variety {
+  name: Name,
+  genome: Genome,
+  parents: Parents? = none,
+  was_planted: Bool = false,
+  is_tasted: Bool = false,
+}
+
+pub const ancestors: List<Variety> = [
+  Variety { name: "Honey Finger", genome: [:honey, :nectar], was_planted: true },
+  Variety { name: "Old Stony", genome: [:stone, :moss], was_planted: true },
+  Variety { name: "Elephant Horn", genome: [:flour, :butter, :yam, :clay], was_planted: true },
+  Variety { name: "Red Aunty", genome: [:toffee, :plum, :lime, :reed], was_planted: true },
+]
+
+pub fn Variety.fruit(self) -> Fruit { fruit_of(@genome) }
+
+// What the player knows of the flavor, which is only a guess until it has been tasted.
+pub fn Variety.known_flavor(self) -> Flavor {
+  if @is_tasted { @fruit().flavor } else { guess_flavor(@genome) }
+}
+
+pub type Notebook { pub readonly varieties: List<Variety> }
+  claim @varieties.size >= ancestors.size
+  // Every variety but the wild ones has exactly half the sets of each of its two parents.
+  claim every id, variety in @varieties {
+    if variety.parents is some(parents) {
+      parents.mother < id
+        and parents.father < id
+        and is_child_of(
+          variety.genome,
+          @varieties[parents.mother].genome,
+          @varieties[parents.father].genome,
+        )
+    } else {
+      id < ancestors.size
+    }
+  }
+
+pub fn Notebook.new() -> Notebook { Notebook { varieties: ancestors } }
+
+// No variety is lost, and none has its genes changed.
+pub spec fn Notebook.keeps_genes_of(self, earlier: Notebook) -> Bool {
+  @varieties.size >= earlier.varieties.size
+    and every id, variety in earlier.varieties { @varieties[id].genome == variety.genome }
+}
+
+pub fn Notebook.add_seedling(
+  edit self,
+  parents: Parents,
+  egg: Throw,
+  pollen: Throw,
+  take name: Name,
+) -> VarietyId {
+  require parents.mother < @varieties.size and is_fertile(@varieties[parents.mother].genome)
+  require parents.father < @varieties.size and is_fertile(@varieties[parents.father].genome)
+  claim @keeps_genes_of(old self)
+  claim result == old @varieties.size and @varieties.size == result + 1
+  claim @varieties[result].parents == parents
+
+  genome = cross(@varieties[parents.mother].genome, @varieties[parents.father].genome, egg, pollen)
+    else panic("both parents are fertile")
+  @varieties.push(Variety { name, genome, parents })
+  @varieties.size - 1
+}
+
+pub fn Notebook.note_planted(edit self, id: VarietyId) { @varieties[id].was_planted = true }
+
+pub fn Notebook.note_tasted(edit self, id: VarietyId) { @varieties[id].is_tasted = true }
+
+pub fn Notebook.rename(edit self, id: VarietyId, take name: Name) { @varieties[id].name = name }
