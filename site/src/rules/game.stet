@@ -1,0 +1,134 @@
+// A whole game as one value, which only `play` can change.
+import ./blight { Valley }
+import ./calendar { Month, last_month, weather_in }
+import ./genetics { Genome }
+import ./moves { BedId, Move, Refusal, bed_count }
+import ./notebook { Notebook, Variety, VarietyId }
+import ./plant { Plant, full_water }
+
+pub const cans_a_month = 3
+pub const clearing_cost = 80
+
+pub type Bed = overgrown | empty | planted(Plant)
+pub type Cans = Int where 0 <= it <= cans_a_month
+
+pub type Game {
+  // All of a game's luck comes from its seed, so reloading the page changes nothing.
+  pub readonly seed: u32,
+  pub readonly beds: List<Bed>,
+  pub readonly notebook: Notebook,
+  pub readonly month: Month = 1,
+  pub readonly is_over: Bool = false,
+  pub readonly coins: Int = 0,
+  pub readonly cans: Cans = cans_a_month,
+}
+  claim @coins >= 0
+  claim @beds.size == bed_count
+  claim every bed in @beds {
+    if bed is :planted(plant) { plant.variety < @notebook.varieties.size }
+  }
+
+pub fn Game.new(seed: u32) -> Game {
+  beds: List<Bed> = [
+    :planted(Plant { variety: 0, stage: :ripe }),
+    :planted(Plant { variety: 2, stage: :flowering }),
+    :planted(Plant { variety: 1, stage: :resting, water: 0 }),
+    :planted(Plant { variety: 3, stage: :flowering }),
+    :empty,
+    :empty,
+    :overgrown,
+    :overgrown,
+  ]
+
+  Game { seed, beds, notebook: Notebook() }
+}
+
+pub fn Game.valley(self) -> Valley { Valley.all[Int(@seed) % Valley.all.size] }
+
+pub fn Game.variety(self, id: VarietyId) -> read Variety { @notebook.varieties[id] }
+
+pub fn Game.plant_in(self, bed: BedId) -> Plant? {
+  if @beds[bed] is :planted(plant) { plant } else { none }
+}
+
+pub fn Game.genome_in(self, bed: BedId) -> Genome? { @variety((try @plant_in(bed)).variety).genome }
+
+pub fn Game.play(edit self, move: Move) fails Refusal {
+  claim if fails { identical(self, old self) }
+  claim @notebook.keeps_genes_of(old @notebook)
+
+  if @is_over { fail Refusal.game_over }
+  match move {
+    :water(bed) => @water(bed)
+    :plant_shoot(from, to) => @plant_shoot(from, to)
+    :dig_up(bed) => @dig_up(bed)
+    :clear(bed) => @clear(bed)
+    :end_month => @end_month()
+  }
+}
+
+// Tries the move on a copy, so that a button and the rule behind it can't disagree.
+pub fn Game.refusal(self, move: Move) -> Refusal? {
+  var trial = copy self
+  trial.play(move) catch refusal { return refusal }
+  none
+}
+
+fn Game.needed_plant(self, bed: BedId) -> Plant { @plant_in(bed) else fail Refusal.no_plant }
+
+// Only a grown plant with water has flowers or shoots to spare.
+fn Game.thriving_plant(self, bed: BedId) -> Plant {
+  plant = @needed_plant(bed)
+  if not plant.stage.is_grown { fail Refusal.too_young }
+  if plant.is_thirsty() { fail Refusal.thirsty }
+  plant
+}
+
+fn Game.pay(edit self, cost: Size) {
+  if @coins < cost { fail Refusal.too_few_coins }
+  @coins -= cost
+}
+
+fn Game.water(edit self, bed: BedId) {
+  plant = @needed_plant(bed)
+  if plant.water == full_water { fail Refusal.soaked }
+  if @cans == 0 { fail Refusal.no_cans }
+  @cans -= 1
+  @beds[bed] = :planted(Plant { ..plant, water: full_water })
+}
+
+fn Game.plant_shoot(edit self, from: BedId, to: BedId) {
+  parent = @thriving_plant(from)
+  if parent.has_given_shoot { fail Refusal.no_shoot_left }
+  if @beds[to] != :empty { fail Refusal.no_room }
+  @beds[from] = :planted(Plant { ..parent, has_given_shoot: true })
+  @beds[to] = :planted(parent.side_shoot())
+}
+
+fn Game.dig_up(edit self, bed: BedId) {
+  if @plant_in(bed) is none { fail Refusal.no_plant }
+  @beds[bed] = :empty
+}
+
+fn Game.clear(edit self, bed: BedId) {
+  if @beds[bed] != :overgrown { fail Refusal.not_overgrown }
+  @pay(clearing_cost)
+  @beds[bed] = :empty
+}
+
+fn Game.end_month(edit self) {
+  if @month == last_month {
+    @is_over = true
+    return
+  }
+
+  @beds = @beds.map(bed => @bed_next_month(bed))
+  @month += 1
+  @cans = cans_a_month
+}
+
+fn Game.bed_next_month(self, bed: Bed) -> Bed {
+  :planted(plant) = bed else return bed
+  is_attacked = @valley().attacks(@variety(plant.variety).genome, @month + 1)
+  :planted(plant.a_month_later(weather_in(@month), weather_in(@month + 1), is_attacked))
+}

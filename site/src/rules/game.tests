@@ -1,0 +1,65 @@
+fn Game.skip_to(edit self, month: Month) {
+  while @month < month { @play(:end_month) }
+}
+
+fn Game.damages(self) -> List<Int> {
+  List.filled_by(bed_count, bed => @plant_in(bed)).filter_map(plant => plant?.damage)
+}
+
+test "the barrel has three cans a month" {
+  var game = Game(0)
+  for bed in 0..3 { game.play(:water(bed)) }
+  expect game.plant_in(2)?.water == 2
+  expect game.refusal(:water(2)) == :soaked
+  expect game.refusal(:water(3)) == :no_cans
+  expect game.refusal(:water(4)) == :no_plant
+  game.play(:end_month)
+  expect game.cans == 3
+}
+
+test "a grown plant with water gives one side shoot a month, into an empty bed" {
+  var game = Game(0)
+  expect game.refusal(:plant_shoot(0, each(0, 1, 6))) == :no_room
+  expect game.refusal(:plant_shoot(2, 4)) == :thirsty
+  game.play(:plant_shoot(0, 4))
+  expect game.genome_in(4) == some([:honey, :nectar])
+  expect game.refusal(:plant_shoot(0, 5)) == :no_shoot_left
+  expect game.refusal(:plant_shoot(4, 5)) == :too_young
+  game.play(:water(0))
+  game.play(:end_month)
+  expect game.refusal(:plant_shoot(0, 5)) is none
+}
+
+test "digging empties a bed, but clearing one costs money" {
+  var game = Game(0)
+  game.play(:dig_up(0))
+  expect game.beds[0] == :empty
+  expect game.refusal(:dig_up(6)) == :no_plant
+  game.coins = 79
+  expect game.refusal(:clear(6)) == :too_few_coins
+  game.coins = 80
+  expect game.refusal(:clear(1)) == :not_overgrown
+  game.play(:clear(6))
+  expect game.beds[6] == :empty and game.coins == 0
+}
+
+test "the first blight spares only Old Stony and its shoot, and the second spares neither" {
+  var game = Game(0)
+  game.play(:water(2))
+  game.play(:plant_shoot(2, 4))
+  game.play(:plant_shoot(0, 5))
+  game.skip_to(9)
+  expect game.damages() == [0, 0, 0, 0, 0, 0]
+  game.skip_to(10)
+  expect game.damages() == [1, 1, 0, 1, 0, 1]
+  game.skip_to(19)
+  expect game.damages() == [3, 3, 1, 3, 1, 3]
+}
+
+test "nothing can be done after the thirtieth month" {
+  var game = Game(0)
+  game.skip_to(30)
+  expect not game.is_over
+  game.play(:end_month)
+  expect game.is_over and game.refusal(:dig_up(0)) == :game_over
+}

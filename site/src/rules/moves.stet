@@ -1,0 +1,24 @@
+// What a player can ask to do, and why it may be refused.
+
+pub const bed_count = 8
+pub type BedId = Int where 0 <= it < bed_count
+
+pub type Move =
+  | water(BedId)
+  | plant_shoot(from: BedId, to: BedId)
+  | dig_up(BedId)
+  | clear(BedId)
+  | end_month
+
+pub table Refusal | reason: Str {
+  game_over       | "The last month is over."
+  no_plant        | "Nothing is growing there."
+  no_room         | "There's no empty bed."
+  not_overgrown   | "That bed is clear already."
+  too_few_coins   | "You haven't enough coins."
+  no_cans         | "The barrel is empty until next month."
+  soaked          | "The soil is soaked already."
+  thirsty         | "It needs water first."
+  too_young       | "It's too young."
+  no_shoot_left   | "It has given its shoot for this month."
+}
