@@ -1,6 +1,9 @@
 // A whole game as one value, which only `play` can change.
+import random
+
 import ./blight { Valley }
 import ./calendar { Month, last_month, weather_in }
+import ./customers { Customer, draw_customers }
 import ./genetics { Genome }
 import ./moves { BedId, Move, Refusal, bed_count }
 import ./notebook { Notebook, Variety, VarietyId }
@@ -12,6 +15,8 @@ pub const clearing_cost = 80
 pub type Bed = overgrown | empty | planted(Plant)
 pub type Cans = Int where 0 <= it <= cans_a_month
 
+pub data Sale { month: Month, customer: Customer, variety: VarietyId, coins: Int }
+
 pub type Game {
   // All of a game's luck comes from its seed, so reloading the page changes nothing.
   pub readonly seed: u32,
@@ -21,9 +26,11 @@ pub type Game {
   pub readonly is_over: Bool = false,
   pub readonly coins: Int = 0,
   pub readonly cans: Cans = cans_a_month,
+  pub readonly sales: List<Sale> = [],
 }
   claim @coins >= 0
   claim @beds.size == bed_count
+  claim every sale in @sales { sale.variety < @notebook.varieties.size }
   claim every bed in @beds {
     if bed is :planted(plant) { plant.variety < @notebook.varieties.size }
   }
@@ -53,6 +60,16 @@ pub fn Game.plant_in(self, bed: BedId) -> Plant? {
 
 pub fn Game.genome_in(self, bed: BedId) -> Genome? { @variety((try @plant_in(bed)).variety).genome }
 
+pub fn Game.customers(self) -> List<Customer> {
+  var chance = random.stream(@seed, @month)
+  draw_customers(edit chance)
+}
+
+// Each customer buys one bunch a month at most.
+pub fn Game.sale_to(self, customer: Customer) -> Sale? {
+  @sales.last_where(sale => sale.month == @month and sale.customer == customer)
+}
+
 pub fn Game.play(edit self, move: Move) fails Refusal {
   claim if fails { identical(self, old self) }
   claim @notebook.keeps_genes_of(old @notebook)
@@ -60,6 +77,8 @@ pub fn Game.play(edit self, move: Move) fails Refusal {
   if @is_over { fail Refusal.game_over }
   match move {
     :water(bed) => @water(bed)
+    :taste(bed) => @taste(bed)
+    :sell(bed, customer) => @sell(bed, customer)
     :plant_shoot(from, to) => @plant_shoot(from, to)
     :dig_up(bed) => @dig_up(bed)
     :clear(bed) => @clear(bed)
@@ -75,6 +94,12 @@ pub fn Game.refusal(self, move: Move) -> Refusal? {
 }
 
 fn Game.needed_plant(self, bed: BedId) -> Plant { @plant_in(bed) else fail Refusal.no_plant }
+
+fn Game.ripe_plant(self, bed: BedId) -> Plant {
+  plant = @needed_plant(bed)
+  if plant.stage != :ripe { fail Refusal.unripe }
+  plant
+}
 
 // Only a grown plant with water has flowers or shoots to spare.
 fn Game.thriving_plant(self, bed: BedId) -> Plant {
@@ -95,6 +120,22 @@ fn Game.water(edit self, bed: BedId) {
   if @cans == 0 { fail Refusal.no_cans }
   @cans -= 1
   @beds[bed] = :planted(Plant { ..plant, water: full_water })
+}
+
+fn Game.taste(edit self, bed: BedId) {
+  plant = @ripe_plant(bed)
+  if @variety(plant.variety).is_tasted { fail Refusal.tasted }
+  @notebook.note_tasted(plant.variety)
+}
+
+fn Game.sell(edit self, bed: BedId, customer: Customer) {
+  plant = @ripe_plant(bed)
+  if not @variety(plant.variety).is_tasted { fail Refusal.untasted }
+  if not @customers().has(customer) or @sale_to(customer) is not none { fail Refusal.no_customer }
+  coins = customer.price(@variety(plant.variety).fruit(), plant.hands())
+  @coins += coins
+  @sales.push(Sale { month: @month, customer, variety: plant.variety, coins })
+  @beds[bed] = :planted(Plant { ..plant, stage: :resting })
 }
 
 fn Game.plant_shoot(edit self, from: BedId, to: BedId) {

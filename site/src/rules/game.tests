@@ -63,3 +63,27 @@ test "nothing can be done after the thirtieth month" {
   game.play(:end_month)
   expect game.is_over and game.refusal(:dig_up(0)) == :game_over
 }
+
+// Seed 0 brings Farid, Tomas, Ravi and Devi in January, and Ravi, Leela, Mina and Tomas next.
+test "a bunch is sold just once, when it's ripe and tasted, to someone who is waiting" {
+  var game = Game(0)
+  expect game.refusal(:taste(1)) == :unripe
+  expect game.refusal(:sell(0, :farid)) == :untasted
+  game.play(:taste(0))
+  expect game.refusal(:taste(0)) == :tasted
+  expect game.refusal(:sell(0, :mina)) == :no_customer
+  game.play(:sell(0, :farid))
+  expect game.coins == 6 and game.plant_in(0)?.stage == :resting
+  expect game.refusal(:sell(0, :ravi)) == :unripe
+}
+
+test "a customer buys one bunch a month" {
+  var game = Game(0)
+  game.play(:taste(0))
+  game.play(:sell(0, :ravi))
+  game.play(:end_month)
+  for bed in [1, 3] { game.play(:taste(bed)) }
+  game.play(:sell(1, :ravi))
+  expect game.refusal(:sell(3, :ravi)) == :no_customer
+  expect game.refusal(:sell(3, :mina)) is none
+}

@@ -1,10 +1,13 @@
 // What a player can ask to do, and why it may be refused.
+import ./customers { Customer }
 
 pub const bed_count = 8
 pub type BedId = Int where 0 <= it < bed_count
 
 pub type Move =
   | water(BedId)
+  | taste(BedId)
+  | sell(BedId, Customer)
   | plant_shoot(from: BedId, to: BedId)
   | dig_up(BedId)
   | clear(BedId)
@@ -21,4 +24,8 @@ pub table Refusal | reason: Str {
   thirsty         | "It needs water first."
   too_young       | "It's too young."
   no_shoot_left   | "It has given its shoot for this month."
+  unripe          | "It isn't ripe yet."
+  tasted          | "You've tasted it already."
+  untasted        | "Taste it before you sell it."
+  no_customer     | "They aren't waiting at the stall."
 }
