@@ -4,13 +4,16 @@ import random
 import ./blight { Valley }
 import ./calendar { Month, last_month, weather_in }
 import ./customers { Customer, draw_customers }
-import ./genetics { Genome }
+import ./genetics { Genome, die_sides, is_child_of, is_fertile }
 import ./moves { BedId, Move, Refusal, bed_count }
-import ./notebook { Notebook, Variety, VarietyId }
+import ./names { Name, made_up_name }
+import ./notebook { Notebook, Parents, Variety, VarietyId, ancestors }
 import ./plant { Plant, full_water }
 
 pub const cans_a_month = 3
+pub const seedlings_a_cross = 3
 pub const clearing_cost = 80
+pub const forager_fee = 250
 
 pub type Bed = overgrown | empty | planted(Plant)
 pub type Cans = Int where 0 <= it <= cans_a_month
@@ -26,10 +29,14 @@ pub type Game {
   pub readonly is_over: Bool = false,
   pub readonly coins: Int = 0,
   pub readonly cans: Cans = cans_a_month,
+  // The seedlings of the latest cross that haven't been planted.
+  pub readonly tray: List<VarietyId> = [],
+  pub readonly has_crossed: Bool = false,
   pub readonly sales: List<Sale> = [],
 }
   claim @coins >= 0
   claim @beds.size == bed_count
+  claim every id in @tray { id < @notebook.varieties.size }
   claim every sale in @sales { sale.variety < @notebook.varieties.size }
   claim every bed in @beds {
     if bed is :planted(plant) { plant.variety < @notebook.varieties.size }
@@ -79,9 +86,13 @@ pub fn Game.play(edit self, move: Move) fails Refusal {
     :water(bed) => @water(bed)
     :taste(bed) => @taste(bed)
     :sell(bed, customer) => @sell(bed, customer)
+    :cross(mother, father) => @cross(mother, father)
+    :plant_seedling(variety, to) => @plant_seedling(variety, to)
     :plant_shoot(from, to) => @plant_shoot(from, to)
+    :buy_ancestor(variety, to) => @buy_ancestor(variety, to)
     :dig_up(bed) => @dig_up(bed)
     :clear(bed) => @clear(bed)
+    :rename(variety, name) => @rename(variety, name)
     :end_month => @end_month()
   }
 }
@@ -107,6 +118,11 @@ fn Game.thriving_plant(self, bed: BedId) -> Plant {
   if not plant.stage.is_grown { fail Refusal.too_young }
   if plant.is_thirsty() { fail Refusal.thirsty }
   plant
+}
+
+fn Game.parent_in(self, bed: BedId) -> VarietyId {
+  if not is_fertile(@variety(@needed_plant(bed).variety).genome) { fail Refusal.sterile }
+  @thriving_plant(bed).variety
 }
 
 fn Game.pay(edit self, cost: Size) {
@@ -138,6 +154,53 @@ fn Game.sell(edit self, bed: BedId, customer: Customer) {
   @beds[bed] = :planted(Plant { ..plant, stage: :resting })
 }
 
+fn Game.cross(edit self, mother: BedId, father: BedId) {
+  claim if succeeds {
+    @tray.size == seedlings_a_cross
+      and old @genome_in(mother) is some(hers)
+      and old @genome_in(father) is some(his)
+      and every id in @tray { is_child_of(@variety(id).genome, hers, his) }
+  }
+
+  parents = Parents { mother: @parent_in(mother), father: @parent_in(father) }
+  if @has_crossed { fail Refusal.crossed }
+  if mother == father { fail Refusal.same_plant }
+
+  // The streams up to `last_month` are the customers'.
+  var dice = random.stream(@seed, last_month + @month)
+  spec mothers_sets = @variety(parents.mother).genome
+  spec fathers_sets = @variety(parents.father).genome
+  @tray.clear()
+  for sown in 0..seedlings_a_cross {
+    invariant @tray.size == sown and @notebook.keeps_genes_of(old @notebook)
+    invariant every id in @tray {
+      id < @notebook.varieties.size and is_child_of(@variety(id).genome, mothers_sets, fathers_sets)
+    }
+
+    name = made_up_name(@notebook.varieties.size + @seed)
+    id = @notebook.add_seedling(parents, dice.below(die_sides), dice.below(die_sides), name)
+    @tray.push(id)
+  }
+
+  @has_crossed = true
+}
+
+fn Game.plant_seedling(edit self, variety: VarietyId, to: BedId) {
+  if not @tray.has(variety) { fail Refusal.no_such_variety }
+  if @beds[to] != :empty { fail Refusal.no_room }
+  @tray.retain(other => other != variety)
+  @notebook.note_planted(variety)
+  @beds[to] = :planted(Plant { variety, stage: :seedling })
+}
+
+// The forager knows where the wild ancestors grow, so digging one up is costly but never fatal.
+fn Game.buy_ancestor(edit self, variety: VarietyId, to: BedId) {
+  if variety >= ancestors.size { fail Refusal.no_such_variety }
+  if @beds[to] != :empty { fail Refusal.no_room }
+  @pay(forager_fee)
+  @beds[to] = :planted(Plant { variety, stage: :young })
+}
+
 fn Game.plant_shoot(edit self, from: BedId, to: BedId) {
   parent = @thriving_plant(from)
   if parent.has_given_shoot { fail Refusal.no_shoot_left }
@@ -157,6 +220,11 @@ fn Game.clear(edit self, bed: BedId) {
   @beds[bed] = :empty
 }
 
+fn Game.rename(edit self, variety: VarietyId, take name: Name) {
+  if variety >= @notebook.varieties.size { fail Refusal.no_such_variety }
+  @notebook.rename(variety, name)
+}
+
 fn Game.end_month(edit self) {
   if @month == last_month {
     @is_over = true
@@ -166,6 +234,7 @@ fn Game.end_month(edit self) {
   @beds = @beds.map(bed => @bed_next_month(bed))
   @month += 1
   @cans = cans_a_month
+  @has_crossed = false
 }
 
 fn Game.bed_next_month(self, bed: Bed) -> Bed {

@@ -87,3 +87,46 @@ test "a customer buys one bunch a month" {
   expect game.refusal(:sell(3, :ravi)) == :no_customer
   expect game.refusal(:sell(3, :mina)) is none
 }
+
+test "a cross takes two watered plants, and there's one a month" {
+  var game = Game(0)
+  expect game.refusal(:cross(0, 0)) == :same_plant
+  expect game.refusal(:cross(0, 2)) == :thirsty
+  game.play(:cross(0, 1))
+  expect game.tray.map(id => game.variety(id).genome.size) == [3, 3, 3]
+  expect game.refusal(:cross(1, 3)) == :crossed
+  game.skip_to(3)
+  expect game.tray == [4, 5, 6]
+  game.play(:cross(1, 3))
+  expect game.tray == [7, 8, 9]
+  expect game.tray.map(id => game.variety(id).genome.size) == [4, 4, 4]
+}
+
+test "a seedling is planted once, and if it has three sets it spreads only by shoots" {
+  var game = Game(0)
+  game.play(:cross(0, 1))
+  expect game.refusal(:plant_seedling(5, 0)) == :no_room
+  game.play(:plant_seedling(5, 4))
+  expect game.tray == [4, 6] and game.refusal(:plant_seedling(5, 5)) == :no_such_variety
+  game.skip_to(6)
+  expect game.refusal(:cross(4, 0)) == :sterile and game.refusal(:cross(0, 4)) == :sterile
+  expect game.refusal(:plant_shoot(4, 5)) is none
+}
+
+test "the forager sells only wild ancestors" {
+  var game = Game(0)
+  game.play(:cross(0, 1))
+  expect game.refusal(:buy_ancestor(1, 4)) == :too_few_coins
+  game.coins = 260
+  expect game.refusal(:buy_ancestor(4, 4)) == :no_such_variety
+  expect game.refusal(:buy_ancestor(1, 6)) == :no_room
+  game.play(:buy_ancestor(1, 4))
+  expect game.genome_in(4) == some([:stone, :moss]) and game.coins == 10
+}
+
+test "no run of moves makes the game panic" (seed: u32, moves: List<Move>) {
+  var game = Game(seed)
+  for move in moves {
+    if game.refusal(move) is none { game.play(move) }
+  }
+}

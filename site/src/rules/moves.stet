@@ -1,5 +1,7 @@
 // What a player can ask to do, and why it may be refused.
 import ./customers { Customer }
+import ./names { Name }
+import ./notebook { VarietyId }
 
 pub const bed_count = 8
 pub type BedId = Int where 0 <= it < bed_count
@@ -8,9 +10,13 @@ pub type Move =
   | water(BedId)
   | taste(BedId)
   | sell(BedId, Customer)
+  | cross(mother: BedId, father: BedId)
+  | plant_seedling(variety: VarietyId, to: BedId)
   | plant_shoot(from: BedId, to: BedId)
+  | buy_ancestor(variety: VarietyId, to: BedId)
   | dig_up(BedId)
   | clear(BedId)
+  | rename(VarietyId, Name)
   | end_month
 
 pub table Refusal | reason: Str {
@@ -28,4 +34,8 @@ pub table Refusal | reason: Str {
   tasted          | "You've tasted it already."
   untasted        | "Taste it before you sell it."
   no_customer     | "They aren't waiting at the stall."
+  sterile         | "Three sets can't be halved."
+  same_plant      | "A cross takes two plants."
+  crossed         | "You've made this month's cross."
+  no_such_variety | "That variety isn't to be had."
 }

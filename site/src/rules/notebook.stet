@@ -68,6 +68,11 @@ pub fn Notebook.add_seedling(
   claim @keeps_genes_of(old self)
   claim result == old @varieties.size and @varieties.size == result + 1
   claim @varieties[result].parents == parents
+  claim is_child_of(
+    @varieties[result].genome,
+    @varieties[parents.mother].genome,
+    @varieties[parents.father].genome,
+  )
 
   genome = cross(@varieties[parents.mother].genome, @varieties[parents.father].genome, egg, pollen)
     else panic("both parents are fertile")

@@ -2,12 +2,42 @@
 import ./customers { Customer }
 import ./fruit { Fruit, fruit_of }
 import ./game { Game }
+import ./genetics { is_child_of }
 import ./moves { BedId, Move }
 
 fn after(before: Game, move: Move) -> Game? {
   var game = before
   game.play(move) catch _ { return none }
   game
+}
+
+// A cross fills the tray with three seedlings, each with half the sets of each chosen plant.
+pub proof fn a_seedling_has_half_of_each_parent(before: Game, mother: BedId, father: BedId) {
+  claim if after(before, :cross(mother, father)) is some(game) {
+    game.tray.size == 3
+      and before.genome_in(mother) is some(mothers_sets)
+      and before.genome_in(father) is some(fathers_sets)
+      and every id in game.tray {
+        is_child_of(game.variety(id).genome, mothers_sets, fathers_sets)
+      }
+  }
+}
+
+// A variety with seedless fruit is nobody's parent.
+pub proof fn a_seedless_variety_ends_its_line(game: Game) {
+  claim every variety in game.notebook.varieties {
+    if variety.parents is some(parents) {
+      game.variety(parents.mother).fruit().seeds > 0
+        and game.variety(parents.father).fruit().seeds > 0
+    }
+  }
+}
+
+// Neither blight, drought nor a planting takes a plant away or changes its genes. Only digging
+// does.
+pub proof fn a_plant_stays_until_it_is_dug_up(before: Game, move: Move, bed: BedId) {
+  require before.genome_in(bed) is not none and move != :dig_up(bed)
+  claim if after(before, move) is some(game) { game.genome_in(bed) == before.genome_in(bed) }
 }
 
 // A side shoot has its parent's sets, in the same order, and the blight that its parent has.
