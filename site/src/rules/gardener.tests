@@ -1,0 +1,100 @@
+// A simple gardener who plays whole games, for tests.
+import ./customers { Customer }
+import ./fruit { fruit_of }
+import ./game { Game }
+import ./genetics { Genome, is_fertile, possible_children }
+import ./market { best_offer }
+import ./moves { BedId, Move }
+
+// A gardener keeps the ancestors until there's a healthy seedless plant in this month or later.
+pub table Foresight    | keeps_parents_until: Int {
+  never_crosses        | 0
+  plants_only_clones   | 1
+  expects_one_blight   | 10
+  expects_both_blights | 19
+}
+
+const every_bed: List<BedId> = [0, 1, 2, 3, 4, 5, 6, 7]
+
+// Returns the game as it is at the start of the month.
+pub fn play_until(seed: u32, foresight: Foresight, month: Int) -> Game {
+  var game = Game(seed)
+  while game.month < month and not game.is_over {
+    sell_everything(edit game)
+    for bed in every_bed { attempt(edit game, :clear(bed)) }
+    if foresight != :never_crosses and not has_healthy_crop(game) { breed(edit game) }
+    keeps_parents = game.month < foresight.keeps_parents_until or not has_healthy_crop(game)
+    for bed in every_bed.sorted_by(bed => -bed_worth(game, bed)) {
+      if game.plant_in(bed)?.water == 0 { attempt(edit game, :water(bed)) }
+      if game.month <= 28 { spread(edit game, bed, keeps_parents) }
+    }
+
+    for bed in every_bed.sorted_by(bed => -bed_worth(game, bed)) { attempt(edit game, :water(bed)) }
+    attempt(edit game, :end_month)
+  }
+
+  game
+}
+
+fn attempt(edit game: Game, move: Move) {
+  game.play(move) catch _ {}
+}
+
+fn worth(game: Game, genome: Genome) -> Int {
+  hands = if game.valley().attacks(genome, game.month) { 1 } else { 6 }
+  Customer.all.sum(customer => customer.price(fruit_of(genome), hands))
+}
+
+fn bed_worth(game: Game, bed: BedId) -> Int { worth(game, game.genome_in(bed) else return 0) }
+
+fn has_healthy_crop(game: Game) -> Bool {
+  every_bed
+    .filter_map(bed => game.genome_in(bed))
+    .any(genome => not is_fertile(genome) and not game.valley().attacks(genome, game.month))
+}
+
+fn sell_everything(edit game: Game) {
+  for bed in every_bed { attempt(edit game, :taste(bed)) }
+  for customer in game.customers().sorted_by(one => -(best_offer(game, one)?.coins else 0)) {
+    if best_offer(game, customer) is some(offer) { attempt(edit game, :sell(offer.bed, customer)) }
+  }
+}
+
+// Empties the worst bed, if a plant of this worth would be much better there.
+fn make_room(edit game: Game, new_worth: Int, keeps_parents: Bool) -> BedId? {
+  spare = every_bed.filter(
+    bed => game.beds[bed] != :overgrown
+      and not (keeps_parents and game.genome_in(bed) is some(genome) and is_fertile(genome))
+  )
+  worst = try spare.min_by(bed => bed_worth(game, bed))
+  if bed_worth(game, worst) * 2 > new_worth { return none }
+  attempt(edit game, :dig_up(worst))
+  worst
+}
+
+fn promise_of(game: Game, mother: BedId, father: BedId) -> Int {
+  children =
+    possible_children(game.genome_in(mother) else return 0, game.genome_in(father) else return 0)
+  children.sum(child => worth(game, child))
+}
+
+fn breed(edit game: Game) {
+  pairs = every_bed.flat_map(one => every_bed.map(other => (one, other)))
+  (mother, father) = pairs.max_by(pair => promise_of(game, pair.0, pair.1)) else return
+  for bed in [mother, father] {
+    if game.plant_in(bed)?.water == 0 { attempt(edit game, :water(bed)) }
+  }
+
+  attempt(edit game, :cross(mother, father))
+  for id in game.tray.sorted_by(id => -worth(game, game.variety(id).genome)) {
+    if game.valley().attacks(game.variety(id).genome, game.month) { continue }
+    bed = make_room(edit game, worth(game, game.variety(id).genome), true) else continue
+    attempt(edit game, :plant_seedling(id, bed))
+  }
+}
+
+fn spread(edit game: Game, from: BedId, keeps_parents: Bool) {
+  if game.refusal(:plant_shoot(from, from)) != :no_room { return }
+  to = make_room(edit game, bed_worth(game, from), keeps_parents) else return
+  attempt(edit game, :plant_shoot(from, to))
+}

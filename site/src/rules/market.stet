@@ -1,0 +1,30 @@
+// What the bunches in a garden would fetch, and what the player is saving up for.
+import ./customers { Customer, Stars }
+import ./game { Game }
+import ./moves { BedId, bed_count }
+
+// The player wins by ending the last month with this many coins.
+pub const land_price = 1500
+
+pub data Offer { bed: BedId, name: Text, stars: Stars, coins: Int }
+
+// Returns what the customer would pay for a bed's bunch, or none if it can't be sold to them now.
+pub fn offer_for(game: Game, bed: BedId, customer: Customer) -> Offer? {
+  if game.refusal(:sell(bed, customer)) is not none { return none }
+  plant = try game.plant_in(bed)
+  variety = game.variety(plant.variety)
+  fruit = variety.fruit()
+  Offer {
+    bed,
+    name: variety.name,
+    stars: customer.stars(fruit),
+    coins: customer.price(fruit, plant.hands()),
+  }
+}
+
+pub fn best_offer(game: Game, customer: Customer) -> Offer? {
+  List
+    .filled_by(bed_count, bed => offer_for(game, bed, customer))
+    .filter_map(offer => offer)
+    .max_by(offer => offer.coins)
+}
