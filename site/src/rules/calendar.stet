@@ -5,9 +5,9 @@ pub type Month = Int where 1 <= it <= last_month
 
 // `thirst` is how many drops of water a bed loses in the month.
 pub table Weather | label: Str | thirst: Size | effect: Str {
-  fair            | "Fair"     | 1            | "Each bed loses a drop of water."
-  hot             | "Hot"      | 2            | "Every bed will be dry by next month."
-  rain            | "Rain"     | 1            | "The rain has watered every bed."
+  fair            | "Fair"     | 1            | "A fair month takes one drop from each bed."
+  hot             | "Hot"      | 2            | "A hot month takes both drops from each bed."
+  rain            | "Rain"     | 1            | "A rainy month begins with every bed full."
 }
 
 table MonthOfYear | label: Str  | weather: Weather {
