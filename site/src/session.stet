@@ -1,17 +1,44 @@
-// The game in progress.
+// The game in progress, which is saved in the browser after every move.
+import storage
+import extra/undo
 import widgets/toasts
 
 import ./rules/game { Game }
 import ./rules/moves { Move }
 
-pub var game = Game(0)
+var first_game = random_game()
+var history = undo.History<Game>.new()
+
+live saved = storage.slot("game", @first_game, on.outside_change: forget_last_game())
+
+pub live game = @saved.value
+pub live can_undo = @history.can_undo()
+
+fn random_game() -> Game { Game(u32(Random.below(1_000_000_000))) }
+
+// Taking back one of these would let the player see the future and then change it.
+fn reveals_something(move: Move) -> Bool { move is :taste(_) | :cross(_, _) | :end_month }
 
 // Returns false, having told the player why, if the move is refused.
 pub fn play(move: Move) -> ignorable Bool {
-  @game.play(move) catch refusal {
+  before = copy @game
+  @saved.change(it => it.play(move)) catch refusal {
     toasts.show(refusal.reason, kind: :warning)
     return false
   }
 
+  if reveals_something(move) { @history.clear() } else { @history.record(before) }
   true
 }
+
+pub fn take_back() {
+  var restored = copy @game
+  if @history.undo(edit restored) { @saved.set(restored) }
+}
+
+pub fn start_over() {
+  @saved.set(random_game())
+  forget_last_game()
+}
+
+fn forget_last_game() { @history.clear() }

@@ -1,4 +1,5 @@
 // A whole game as one value, which only `play` can change.
+import json { Json }
 import random
 
 import ./blight { Valley }
@@ -41,6 +42,8 @@ pub type Game {
   claim every bed in @beds {
     if bed is :planted(plant) { plant.variety < @notebook.varieties.size }
   }
+
+pub Game is Json
 
 pub fn Game.new(seed: u32) -> Game {
   beds: List<Bed> = [

@@ -1,5 +1,7 @@
 // The notebook lists every variety there has been. It's the only place where genes are kept, and
 // the only way to add to it is by a cross.
+import json { Json }
+
 import ./fruit { Flavor, Fruit, fruit_of, guess_flavor }
 import ./genetics { Genome, Throw, cross, is_child_of, is_fertile }
 import ./names { Name }
@@ -47,6 +49,8 @@ pub type Notebook { pub readonly varieties: List<Variety> }
       id < ancestors.size
     }
   }
+
+pub Notebook is Json
 
 pub fn Notebook.new() -> Notebook { Notebook { varieties: ancestors } }
 

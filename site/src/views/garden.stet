@@ -1,5 +1,6 @@
 // The eight beds.
 import icons { Icon }
+import widgets/dialog
 
 import ../art/banana_plant { BananaPlant }
 import ../art/ground { Soil, Spade, Weeds }
@@ -17,11 +18,26 @@ pub view Garden() {
         <Drops filled={session.game.cans} of={cans_a_month}/>
         "{session.game.cans.with_noun("can", "cans")} of water left"
       </p>
+      <button class="small" disabled={not session.can_undo} on.click={session.take_back()}>
+        <Icon name={icons.undo_2}/> "Undo"
+      </button>
+      <button class="small" on.click={await offer_new_game()}>"New game"</button>
     </div>
     <ol class="beds">
       for bed in 0..bed_count { <BedPlot bed={bed}/> }
     </ol>
   </section>
+}
+
+fn offer_new_game() {
+  is_sure = await dialog.confirm(
+    "Start over in a new valley?",
+    detail: "This garden and its varieties will be lost.",
+    accept: "Start over",
+    decline: "Keep playing",
+    is_destructive: true,
+  )
+  if is_sure { session.start_over() }
 }
 
 view BedPlot(bed: BedId) {

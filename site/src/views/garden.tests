@@ -1,9 +1,11 @@
-import test_tabs { css, open_tab }
+import test_tabs { css }
+
+import ../helpers { open_after }
 
 with test_tabs
 
 test "the garden begins with four wild plants, two empty beds and two overgrown ones" {
-  tab = open_tab("/")
+  tab = open_after([])
   expect tab.texts(css(".tag b")) == [
     "Honey Finger", "Elephant Horn", "Old Stony", "Red Aunty", "Empty bed", "Empty bed",
     "Overgrown", "Overgrown",
@@ -13,7 +15,7 @@ test "the garden begins with four wild plants, two empty beds and two overgrown 
 }
 
 test "a dry plant grows again once it's watered" {
-  tab = open_tab("/")
+  tab = open_after([])
   expect tab.texts(css("#bed-3 small")) == ["Too dry to grow"]
   tab.click("Water bed 3")
   expect tab.texts(css("#bed-3 small")) == ["Ripe in 2 months"]
@@ -26,7 +28,7 @@ test "a dry plant grows again once it's watered" {
 }
 
 test "watering twice wastes no can, and an empty barrel says so" {
-  tab = open_tab("/")
+  tab = open_after([])
   tab.double_click("Water bed 1")
   expect tab.is_visible("The soil is soaked already.")
   for bed in 2..=4 { tab.click("Water bed {bed}") }

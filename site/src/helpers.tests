@@ -1,0 +1,20 @@
+import json
+import test_tabs { BrowserTab, open_blank_tab }
+
+import ./rules/game { Game }
+import ./rules/moves { Move }
+
+// Seed 0 is the valley where Moss resists Yellow Spot, and Clay resists Black Streak. Its first
+// customers are Farid, Tomas, Ravi and Devi, and February's are Ravi, Leela, Mina and Tomas.
+pub fn open_after(moves: [Move]) -> BrowserTab {
+  var game = Game(0)
+  for move in moves { game.play(move) }
+  open_game(game)
+}
+
+pub fn open_game(game: Game) -> BrowserTab {
+  tab = open_blank_tab()
+  tab.store(:local, "game", json.encode(game))
+  tab.visit("/")
+  tab
+}

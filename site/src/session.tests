@@ -1,0 +1,54 @@
+import test_tabs { css, open_tab }
+
+import ./helpers { open_after }
+
+with test_tabs
+
+test "a game is still there after a reload" {
+  tab = open_tab("/")
+  tab.click("Next month")
+  tab.click("Water bed 1")
+  before = tab.texts(css(".outdoors"))
+  tab.reload()
+  expect tab.texts(css(".date")) == ["February, month 2 of 30"]
+  expect tab.texts(css(".outdoors")) == before
+}
+
+test "Undo takes back moves one at a time, but not into last month" {
+  tab = open_after([])
+  for bed in 1..=2 { tab.click("Water bed {bed}") }
+  tab.click("Undo")
+  expect tab.texts(css(".barrel")) == ["2 cans of water left"]
+  expect tab.count(css("#bed-1 .drop.full")) == 2 and tab.count(css("#bed-2 .drop.full")) == 1
+  tab.click("Next month")
+  expect tab.is_disabled("Undo")
+}
+
+test "two tabs share one game, and neither can undo the other's move" {
+  first = open_after([])
+  second = open_tab("/")
+  first.click("Water bed 1")
+  second.click("Water bed 2")
+  expect first.texts(css(".barrel")) == ["1 can of water left"]
+  expect first.is_disabled("Undo") and not second.is_disabled("Undo")
+}
+
+test "starting over asks first" {
+  tab = open_after([:end_month])
+  tab.click("New game")
+  tab.click("Keep playing")
+  expect tab.texts(css(".date")) == ["February, month 2 of 30"]
+  tab.click("Water bed 1")
+  tab.click("New game")
+  tab.click("Start over")
+  expect tab.texts(css(".date")) == ["January, month 1 of 30"] and tab.is_disabled("Undo")
+}
+
+test "a saved game that breaks the rules gives way to a new one" {
+  tab = open_after([:cross(0, 1), :end_month])
+  text = tab.stored(:local, "game") else panic("the game was saved")
+  (good, bad) = each((`"variety":3`, `"variety":99`), (`"father":2`, `"father":3`), (`"month"`, ""))
+  tab.store(:local, "game", text.replace(good, bad))
+  tab.reload()
+  expect tab.texts(css(".date")) == ["January, month 1 of 30"]
+}
