@@ -19,6 +19,18 @@
 
 body, .light { background: var(--parchment); color: var(--ink) }
 
+h2 { margin: 0; font-size: 1.5rem; line-height: 1.15 }
+
+h3 {
+  margin: 0;
+  color: var(--soft-ink);
+  font: 700 0.72rem var(--font-sans);
+  letter-spacing: 0.06em;
+  text-transform: uppercase;
+}
+
+hgroup p { margin: 0; color: var(--soft-ink); font-size: 0.85rem }
+
 @media (prefers-reduced-motion: reduce) {
   * { animation: none !important; transition: none !important }
 }

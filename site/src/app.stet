@@ -2,6 +2,7 @@ import widgets/dialog
 import widgets/toasts
 import widgets/tooltips
 
+import ./views/bed_panel { BedPanel }
 import ./views/garden { Garden }
 import ./views/top_bar { TopBar }
 
@@ -9,7 +10,10 @@ view Page() {
   <div class="light">
     <TopBar/>
     <main>
-      <div class="outdoors"><Garden/></div>
+      <div class="play">
+        <div class="outdoors"><Garden/></div>
+        <aside><BedPanel/></aside>
+      </div>
     </main>
     <dialog.ConfirmDialog/>
     <toasts.ToastList/>

@@ -1,5 +1,5 @@
 import json
-import test_tabs { BrowserTab, open_blank_tab }
+import test_tabs { BrowserTab, css, open_blank_tab }
 
 import ./rules/game { Game }
 import ./rules/moves { Move }
@@ -18,3 +18,6 @@ pub fn open_game(game: Game) -> BrowserTab {
   tab.visit("/")
   tab
 }
+
+// The page numbers the beds from 1.
+pub fn select_bed(tab: BrowserTab, number: Int) { tab.click(css("#bed-{number} .plot")) }

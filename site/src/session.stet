@@ -4,7 +4,9 @@ import extra/undo
 import widgets/toasts
 
 import ./rules/game { Game }
-import ./rules/moves { Move }
+import ./rules/moves { BedId, Move }
+
+pub var selected_bed: BedId = 0
 
 var first_game = random_game()
 var history = undo.History<Game>.new()
@@ -31,6 +33,8 @@ pub fn play(move: Move) -> ignorable Bool {
   true
 }
 
+pub fn select(bed: BedId) { @selected_bed = bed }
+
 pub fn take_back() {
   var restored = copy @game
   if @history.undo(edit restored) { @saved.set(restored) }
@@ -38,6 +42,7 @@ pub fn take_back() {
 
 pub fn start_over() {
   @saved.set(random_game())
+  @selected_bed = 0
   forget_last_game()
 }
 

@@ -6,7 +6,7 @@ import ./blight { Valley }
 import ./calendar { Month, last_month, weather_in }
 import ./customers { Customer, draw_customers }
 import ./genetics { Genome, die_sides, is_child_of, is_fertile }
-import ./moves { BedId, Move, Refusal, bed_count }
+import ./moves { BedId, Move, Refusal, bed_count, every_bed }
 import ./names { Name, made_up_name }
 import ./notebook { Notebook, Parents, Variety, VarietyId, ancestors }
 import ./plant { Plant, full_water }
@@ -69,6 +69,14 @@ pub fn Game.plant_in(self, bed: BedId) -> Plant? {
 }
 
 pub fn Game.genome_in(self, bed: BedId) -> Genome? { @variety((try @plant_in(bed)).variety).genome }
+
+pub fn Game.variety_in(self, bed: BedId) -> read Variety? { @variety((try @plant_in(bed)).variety) }
+
+pub fn Game.plants_of(self, variety: VarietyId) -> Int {
+  @beds.count(bed => bed is :planted(plant) and plant.variety == variety)
+}
+
+pub fn Game.empty_bed(self) -> BedId? { every_bed.first_where(bed => @beds[bed] == :empty) }
 
 pub fn Game.customers(self) -> List<Customer> {
   var chance = random.stream(@seed, @month)

@@ -4,7 +4,7 @@ import ./fruit { fruit_of }
 import ./game { Game }
 import ./genetics { Genome, is_fertile, possible_children }
 import ./market { best_offer }
-import ./moves { BedId, Move }
+import ./moves { BedId, Move, every_bed }
 
 // A gardener keeps the ancestors until there's a healthy seedless plant in this month or later.
 pub table Foresight    | keeps_parents_until: Int {
@@ -13,8 +13,6 @@ pub table Foresight    | keeps_parents_until: Int {
   expects_one_blight   | 10
   expects_both_blights | 19
 }
-
-const every_bed: List<BedId> = [0, 1, 2, 3, 4, 5, 6, 7]
 
 // Returns the game as it is at the start of the month.
 pub fn play_until(seed: u32, foresight: Foresight, month: Int) -> Game {

@@ -1,7 +1,7 @@
 // What the bunches in a garden would fetch, and what the player is saving up for.
 import ./customers { Customer, Stars }
 import ./game { Game }
-import ./moves { BedId, bed_count }
+import ./moves { BedId, every_bed }
 
 // The player wins by ending the last month with this many coins.
 pub const land_price = 1500
@@ -23,8 +23,5 @@ pub fn offer_for(game: Game, bed: BedId, customer: Customer) -> Offer? {
 }
 
 pub fn best_offer(game: Game, customer: Customer) -> Offer? {
-  List
-    .filled_by(bed_count, bed => offer_for(game, bed, customer))
-    .filter_map(offer => offer)
-    .max_by(offer => offer.coins)
+  every_bed.filter_map(bed => offer_for(game, bed, customer)).max_by(offer => offer.coins)
 }

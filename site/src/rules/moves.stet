@@ -5,6 +5,7 @@ import ./notebook { VarietyId }
 
 pub const bed_count = 8
 pub type BedId = Int where 0 <= it < bed_count
+pub const every_bed: List<BedId> = [0, 1, 2, 3, 4, 5, 6, 7]
 
 pub type Move =
   | water(BedId)

@@ -1,5 +1,6 @@
 .garden {
   display: grid;
+  flex: 1;
   grid-template-rows: auto 1fr;
   padding: 0.5rem 0.75rem 0.75rem;
   background: linear-gradient(#cfe29a, #a9cd74);
@@ -33,6 +34,9 @@
   padding: 0.2rem 0 0.4rem;
   border-radius: 1rem;
 }
+
+.plot:hover { background: #ffffff26 }
+.plot[aria-pressed="true"] { background: #fffbe055; box-shadow: inset 0 0 0 2px var(--paper) }
 
 /* The two rows of beds share the height that the stall and the labels leave. */
 .picture { width: 100%; height: clamp(120px, (100dvh - 470px) / 2, 270px); overflow: visible; pointer-events: none }

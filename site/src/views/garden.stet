@@ -42,7 +42,11 @@ fn offer_new_game() {
 
 view BedPlot(bed: BedId) {
   <li class="bed" id="bed-{bed + 1}">
-    <div class="plot">
+    <button
+      class="plain plot"
+      aria-pressed={bed == session.selected_bed}
+      on.click={session.select(bed)}
+    >
       match session.game.beds[bed] {
         :planted(plant) => <Planted plant={plant}/>
         :empty => <Unplanted title="Empty bed" note="Ready to plant">
@@ -52,7 +56,7 @@ view BedPlot(bed: BedId) {
           <Weeds/>
         </Unplanted>
       }
-    </div>
+    </button>
     if session.game.plant_in(bed) is some(plant) {
       <button
         class="plain water"

@@ -1,0 +1,55 @@
+import test_tabs { css }
+
+import ../helpers { open_after, open_game, select_bed }
+import ../rules/gardener { play_until }
+
+with test_tabs
+
+test "the panel shows the selected plant's sets" {
+  tab = open_after([])
+  select_bed(tab, 3)
+  expect tab.texts(css(".bed-panel h2")) == ["Old Stony"]
+  expect tab.texts(css(".set-cards b, .set-cards small"))
+    == ["Stone", "sweet 1", "starch 9", "Moss", "sweet 3", "starch 3"]
+  expect tab.is_disabled("Side shoot") and tab.is_visible("It needs water first.")
+}
+
+test "side shoots fill the empty beds, from either end" {
+  tab = open_after([])
+  tab.click("Side shoot")
+  select_bed(tab, 6)
+  expect tab.texts(css(".move b")) == ["Copy Elephant Horn", "Copy Red Aunty"]
+  tab.click("Copy Red Aunty")
+  expect tab.texts(css("#bed-5 .bead")) == ["H", "N"]
+  expect tab.texts(css("#bed-6 .bead")) == ["T", "P", "L", "R"]
+  select_bed(tab, 2)
+  expect tab.is_disabled("Side shoot") and tab.is_visible("There's no empty bed.")
+}
+
+test "digging asks first only for the last plant of a variety" {
+  tab = open_after([:plant_shoot(0, 4)])
+  tab.click("Dig up")
+  expect tab.texts(css("#bed-1 b")) == ["Empty bed"]
+  select_bed(tab, 5)
+  tab.click("Dig up")
+  tab.click("Keep it")
+  expect tab.texts(css("#bed-5 b")) == ["Honey Finger"]
+  tab.click("Dig up")
+  tab.click("Dig it up")
+  expect tab.is_disabled("Buy Honey Finger for 250")
+}
+
+test "the forager brings back a lost ancestor for 250 coins" {
+  var game = play_until(0, :plants_only_clones, 12)
+  game.play(:dig_up(0))
+  tab = open_game(game)
+  tab.click("Buy Old Stony for 250")
+  expect tab.texts(css("#bed-1 b")) == ["Old Stony"]
+  expect tab.texts(css(".savings b")) == ["{game.coins - 250}"]
+}
+
+test "an overgrown bed can't be cleared without the money" {
+  tab = open_after([])
+  select_bed(tab, 7)
+  expect tab.is_disabled("Clear it for 80 coins") and tab.is_visible("You haven't enough coins.")
+}

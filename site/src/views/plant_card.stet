@@ -1,0 +1,83 @@
+// All that's known of one plant, and what can be done with it.
+import icons { Icon }
+import widgets/dialog
+
+import ../rules/genetics { is_fertile }
+import ../rules/moves { BedId, Move }
+import ../rules/notebook { Variety }
+import ../rules/plant { Plant }
+import ../session
+import ./move_button { MoveButton }
+import ./sets { Traits, SetCards }
+
+pub view PlantCard(bed: BedId, plant: Plant) {
+  variety = session.game.variety(plant.variety)
+
+  <hgroup>
+    <h2>{variety.name}</h2>
+    <p>"{origin_of(variety)} · {plant.stage.label}"</p>
+  </hgroup>
+  <SetCards sets={variety.genome}/>
+  <Traits genome={variety.genome}/>
+  <div class="moves">
+    <ShootButton from={bed}/>
+    <MoveButton
+      label="Dig up"
+      hint="Free this bed"
+      refusal={session.game.refusal(:dig_up(bed))}
+      on.press={dig_up(bed)}
+    >
+      <Icon name={icons.shovel}/>
+    </MoveButton>
+  </div>
+}
+
+pub fn origin_of(variety: Variety) -> Text {
+  parents = variety.parents else return "Wild ancestor"
+  "{session.game.variety(parents.mother).name} × {session.game.variety(parents.father).name}"
+}
+
+view ShootButton(from: BedId) {
+  // With no bed free, the shoot is aimed at its parent's, and the rules say that there's no room.
+  move = Move.plant_shoot(from, session.game.empty_bed() else from)
+
+  <MoveButton
+    label="Side shoot"
+    hint="Plant an exact copy"
+    refusal={session.game.refusal(move)}
+    on.press={session.play(move)}
+  >
+    <Icon name={icons.sprout}/>
+  </MoveButton>
+}
+
+action dig_up(bed: BedId) {
+  skip if running
+
+  before = copy session.game
+  plant = before.plant_in(bed) else return
+  if before.plants_of(plant.variety) == 1 {
+    if not await confirm_loss(before.variety(plant.variety)) { return }
+  }
+
+  // Another tab may have replanted the bed while the question was open.
+  if session.game == before { session.play(:dig_up(bed)) }
+}
+
+fn confirm_loss(variety: Variety) -> Bool {
+  detail = if variety.parents is none {
+    "It may hold a resistance that nothing else has. Only the forager can bring it back."
+  } else if is_fertile(variety.genome) {
+    "You won't be able to breed from it again."
+  } else {
+    "It has no seeds, so this variety ends here."
+  }
+
+  await dialog.confirm(
+    "Dig up your last {variety.name}?",
+    detail: detail,
+    accept: "Dig it up",
+    decline: "Keep it",
+    is_destructive: true,
+  )
+}
