@@ -31,6 +31,9 @@ h3 {
 
 hgroup p { margin: 0; color: var(--soft-ink); font-size: 0.85rem }
 
+dialog { background: var(--paper); color: var(--ink) }
+dialog::backdrop { background: #14291ba0 }
+
 @media (prefers-reduced-motion: reduce) {
   * { animation: none !important; transition: none !important }
 }

@@ -2,8 +2,10 @@ import widgets/dialog
 import widgets/toasts
 import widgets/tooltips
 
+import ./session
 import ./views/bed_panel { BedPanel }
 import ./views/garden { Garden }
+import ./views/tasting { Tasting }
 import ./views/top_bar { TopBar }
 
 view Page() {
@@ -15,8 +17,17 @@ view Page() {
         <aside><BedPanel/></aside>
       </div>
     </main>
+    <Overlay/>
     <dialog.ConfirmDialog/>
     <toasts.ToastList/>
     <tooltips.Tooltips/>
   </div>
+}
+
+view Overlay() {
+  overlay = session.overlay else return
+
+  match overlay {
+    :tasting(id) => <Tasting key={id} id={id}/>
+  }
 }

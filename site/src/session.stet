@@ -5,8 +5,13 @@ import widgets/toasts
 
 import ./rules/game { Game }
 import ./rules/moves { BedId, Move }
+import ./rules/notebook { VarietyId }
+
+// A dialog that covers the garden.
+pub type Overlay = | tasting(VarietyId)
 
 pub var selected_bed: BedId = 0
+pub var overlay: Overlay? = none
 
 var first_game = random_game()
 var history = undo.History<Game>.new()
@@ -35,6 +40,14 @@ pub fn play(move: Move) -> ignorable Bool {
 
 pub fn select(bed: BedId) { @selected_bed = bed }
 
+pub fn close_overlay() { @overlay = none }
+
+pub fn taste(bed: BedId) {
+  plant = @game.plant_in(bed) else return
+  select(bed)
+  if play(:taste(bed)) { @overlay = :tasting(plant.variety) }
+}
+
 pub fn take_back() {
   var restored = copy @game
   if @history.undo(edit restored) { @saved.set(restored) }
@@ -46,4 +59,7 @@ pub fn start_over() {
   forget_last_game()
 }
 
-fn forget_last_game() { @history.clear() }
+fn forget_last_game() {
+  @history.clear()
+  close_overlay()
+}

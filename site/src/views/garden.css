@@ -19,7 +19,7 @@
   list-style: none;
 }
 
-.bed { position: relative; margin: 0 }
+.bed { position: relative; margin: 0; outline: none }
 .bed:nth-child(3n) { --sway-delay: -2s }
 .bed:nth-child(3n + 1) { --sway-delay: -4s }
 
@@ -76,6 +76,21 @@
 
 .water:hover { background: #cdeaff }
 .water.needed { box-shadow: 0 0 0 2px var(--chili) }
+
+.taste {
+  position: absolute;
+  top: 0.5rem;
+  right: max(0.1rem, 50% - 6.25rem);
+  width: auto;
+  padding: 0.3rem 0.7rem;
+  border-radius: 1rem 1rem 1rem 0.2rem;
+  background: var(--chili);
+  color: white;
+  font-size: 0.85rem;
+  font-weight: 700;
+}
+
+.taste:hover { background: #8f2613 }
 
 @media (width < 1200px) {
   .tag { justify-items: center; padding-inline: 0.3rem; text-align: center }

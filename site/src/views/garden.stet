@@ -41,7 +41,7 @@ fn offer_new_game() {
 }
 
 view BedPlot(bed: BedId) {
-  <li class="bed" id="bed-{bed + 1}">
+  <li class="bed" id="bed-{bed + 1}" tabindex="-1">
     <button
       class="plain plot"
       aria-pressed={bed == session.selected_bed}
@@ -65,6 +65,11 @@ view BedPlot(bed: BedId) {
         on.click={session.play(:water(bed))}
       >
         <Drops filled={plant.water} of={full_water}/>
+      </button>
+    }
+    if session.game.refusal(:taste(bed)) is none {
+      <button class="plain taste" aria-label="Taste bed {bed + 1}" on.click={session.taste(bed)}>
+        "Taste"
       </button>
     }
   </li>

@@ -7,6 +7,7 @@ import ../rules/moves { BedId, Move }
 import ../rules/notebook { Variety }
 import ../rules/plant { Plant }
 import ../session
+import ./flavor { FlavorBars }
 import ./move_button { MoveButton }
 import ./sets { Traits, SetCards }
 
@@ -19,6 +20,7 @@ pub view PlantCard(bed: BedId, plant: Plant) {
   </hgroup>
   <SetCards sets={variety.genome}/>
   <Traits genome={variety.genome}/>
+  <FlavorBars variety={variety}/>
   <div class="moves">
     <ShootButton from={bed}/>
     <MoveButton

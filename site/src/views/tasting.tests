@@ -1,0 +1,40 @@
+import test_tabs { BrowserTab, css }
+
+import ../helpers { first_harvest, open_after }
+
+with test_tabs
+
+const name_field = "You bred it, so you name it"
+
+test "tasting turns a guess into figures, and shows each seed" {
+  tab = open_after([])
+  expect tab.texts(css(".bed-panel .figure")) == ["about 9", "about 4"]
+  tab.click("Taste bed 1")
+  expect tab.texts(css(".tasting .figure")) == ["9", "3", "9"]
+  expect tab.count(css(".tasting .seed")) == 9
+  expect tab.texts(css(".verdicts b"))[0] == "Mina"
+  expect tab.texts(css(".verdicts .stars"))[..2] == ["★★★☆☆", "★☆☆☆☆"]
+  expect not tab.is_visible(name_field)
+  tab.click("Back to the garden")
+  expect tab.texts(css(".bed-panel .figure")) == ["9", "3", "9"]
+  expect not tab.is_visible("Taste bed 1")
+}
+
+fn taste_and_name(name: Str, key: Str) -> BrowserTab {
+  tab = open_after(first_harvest)
+  tab.click("Taste bed 5")
+  expect tab.count(css(".tasting .seed")) == 0 and tab.has_text(css(".note"), "Not one seed!")
+  tab.type(name_field, name)
+  tab.press(key)
+  expect tab.count(css("dialog")) == 0
+  tab
+}
+
+test "a seedless banana keeps its new name, however the dialog is closed" {
+  tab = taste_and_name(" Big Mike ", each("enter", "escape"))
+  expect tab.texts(css("#bed-5 b")) == ["Big Mike"]
+}
+
+test "a blank name leaves the old one" {
+  expect taste_and_name("  ", "enter").texts(css("#bed-5 b")) == ["Silk Tusk"]
+}
