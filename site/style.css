@@ -19,7 +19,7 @@
 
 body, .light { background: var(--parchment); color: var(--ink) }
 
-h2 { margin: 0; font-size: 1.5rem; line-height: 1.15 }
+h2 { margin: 0; font: 700 1.55rem / 1.15 var(--font-heading); overflow-wrap: anywhere }
 
 h3 {
   margin: 0;

@@ -2,9 +2,11 @@ import widgets/dialog
 import widgets/toasts
 import widgets/tooltips
 
+import ./rules/calendar { weather_in }
 import ./session
 import ./views/bed_panel { BedPanel }
 import ./views/garden { Garden }
+import ./views/roadside { Roadside }
 import ./views/tasting { Tasting }
 import ./views/top_bar { TopBar }
 
@@ -13,7 +15,10 @@ view Page() {
     <TopBar/>
     <main>
       <div class="play">
-        <div class="outdoors"><Garden/></div>
+        <div class="outdoors" class.raining={weather_in(session.game.month) == :rain}>
+          <Roadside/>
+          <Garden/>
+        </div>
         <aside><BedPanel/></aside>
       </div>
     </main>

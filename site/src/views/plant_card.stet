@@ -9,6 +9,7 @@ import ../rules/plant { Plant }
 import ../session
 import ./flavor { FlavorBars }
 import ./move_button { MoveButton }
+import ./roadside { Offers }
 import ./sets { Traits, SetCards }
 
 pub view PlantCard(bed: BedId, plant: Plant) {
@@ -32,6 +33,7 @@ pub view PlantCard(bed: BedId, plant: Plant) {
       <Icon name={icons.shovel}/>
     </MoveButton>
   </div>
+  <Offers bed={bed}/>
 }
 
 pub fn origin_of(variety: Variety) -> Text {
