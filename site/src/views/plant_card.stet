@@ -8,6 +8,7 @@ import ../rules/notebook { Variety }
 import ../rules/plant { Plant }
 import ../session
 import ./flavor { FlavorBars }
+import ./flavor_map { FlavorMap }
 import ./move_button { MoveButton }
 import ./roadside { Offers }
 import ./sets { Traits, SetCards }
@@ -34,6 +35,10 @@ pub view PlantCard(bed: BedId, plant: Plant) {
     </MoveButton>
   </div>
   <Offers bed={bed}/>
+  <FlavorMap
+    flavors={[variety.known_flavor()]}
+    caption="The ring is this fruit. Those nearest to it pay most."
+  />
 }
 
 pub fn origin_of(variety: Variety) -> Text {
