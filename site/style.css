@@ -33,6 +33,10 @@ hgroup p { margin: 0; color: var(--soft-ink); font-size: 0.85rem }
 
 dialog { background: var(--paper); color: var(--ink) }
 dialog::backdrop { background: #14291ba0 }
+dialog.roomy { width: 48rem; max-width: calc(100vw - 1.5rem) }
+
+.dialog-buttons { display: flex; flex-wrap: wrap; align-items: center; justify-content: end; gap: 0.5rem; margin-top: 1rem }
+.dialog-buttons p { margin: 0 auto 0 0; color: var(--chili); font-weight: 600 }
 
 @media (prefers-reduced-motion: reduce) {
   * { animation: none !important; transition: none !important }

@@ -5,10 +5,12 @@ import widgets/tooltips
 import ./rules/calendar { weather_in }
 import ./session
 import ./views/bed_panel { BedPanel }
+import ./views/crossing { Crossing }
 import ./views/garden { Garden }
 import ./views/roadside { Roadside }
 import ./views/tasting { Tasting }
 import ./views/top_bar { TopBar }
+import ./views/tray { Tray }
 
 view Page() {
   <div class="light">
@@ -34,5 +36,7 @@ view Overlay() {
 
   match overlay {
     :tasting(id) => <Tasting key={id} id={id}/>
+    :crossing(bed) => <Crossing key={bed} mother={bed}/>
+    :tray => <Tray/>
   }
 }

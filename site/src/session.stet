@@ -8,7 +8,7 @@ import ./rules/moves { BedId, Move }
 import ./rules/notebook { VarietyId }
 
 // A dialog that covers the garden.
-pub type Overlay = | tasting(VarietyId)
+pub type Overlay = tasting(VarietyId) | crossing(BedId) | tray
 
 pub var selected_bed: BedId = 0
 pub var overlay: Overlay? = none
@@ -40,12 +40,18 @@ pub fn play(move: Move) -> ignorable Bool {
 
 pub fn select(bed: BedId) { @selected_bed = bed }
 
+pub fn show(overlay: Overlay) { @overlay = overlay }
+
 pub fn close_overlay() { @overlay = none }
 
 pub fn taste(bed: BedId) {
   plant = @game.plant_in(bed) else return
   select(bed)
-  if play(:taste(bed)) { @overlay = :tasting(plant.variety) }
+  if play(:taste(bed)) { show(:tasting(plant.variety)) }
+}
+
+pub fn cross(mother: BedId, father: BedId) {
+  if play(:cross(mother, father)) { show(:tray) }
 }
 
 pub fn take_back() {

@@ -51,6 +51,11 @@ pub fn Customer.stars(self, fruit: Fruit) -> Stars {
 
 pub fn Customer.price(self, fruit: Fruit, hands: Int) -> Int { hands * coins_a_hand(@stars(fruit)) }
 
+// The two customers whose wishes are nearest to a flavor.
+pub fn keenest_on(flavor: Flavor) -> List<Customer> {
+  Customer.all.sorted_by(customer => flavor.distance_to(customer.wish()))[..2]
+}
+
 // Breeding a fruit that's closer to someone's wish, or has fewer seeds, never lowers their price.
 pub proof fn better_fruit_never_earns_less(customer: Customer, better: Fruit, worse: Fruit) {
   require better.seeds <= worse.seeds

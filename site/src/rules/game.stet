@@ -78,6 +78,13 @@ pub fn Game.plants_of(self, variety: VarietyId) -> Int {
 
 pub fn Game.empty_bed(self) -> BedId? { every_bed.first_where(bed => @beds[bed] == :empty) }
 
+// The seedlings of the latest cross, including any that have left the tray.
+pub fn Game.latest_seedlings(self) -> List<VarietyId> {
+  count = @notebook.varieties.size
+  if count == ancestors.size { return [] }
+  List.filled_by(seedlings_a_cross, i => count - seedlings_a_cross + i)
+}
+
 pub fn Game.customers(self) -> List<Customer> {
   var chance = random.stream(@seed, @month)
   draw_customers(edit chance)

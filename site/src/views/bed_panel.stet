@@ -28,8 +28,26 @@ view EmptyBed(bed: BedId) {
       "Plant a seedling from a cross here, or a side shoot from any grown plant that has water."
     </p>
   </hgroup>
+  <SeedlingChoices to={bed}/>
   <ShootChoices to={bed}/>
   <Forager to={bed}/>
+}
+
+view SeedlingChoices(to: BedId) {
+  if session.game.tray.is_empty() { return }
+  <h3>"In the seed tray"</h3>
+  for id in session.game.tray {
+    seedling = session.game.variety(id)
+    flavor = seedling.known_flavor()
+    <MoveButton
+      label="Plant {seedling.name}"
+      hint="About sweet {flavor.sweetness}, starch {flavor.starch}"
+      refusal={session.game.refusal(:plant_seedling(id, to))}
+      on.press={session.play(:plant_seedling(id, to))}
+    >
+      <Beads sets={seedling.genome}/>
+    </MoveButton>
+  }
 }
 
 view ShootChoices(to: BedId) {

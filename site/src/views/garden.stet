@@ -18,6 +18,11 @@ pub view Garden() {
         <Drops filled={session.game.cans} of={cans_a_month}/>
         "{session.game.cans.with_noun("can", "cans")} of water left"
       </p>
+      if not session.game.tray.is_empty() {
+        <button class="small" on.click={session.show(:tray)}>
+          <Icon name={icons.sprout}/> "Seed tray ({session.game.tray.size})"
+        </button>
+      }
       <button class="small" disabled={not session.can_undo} on.click={session.take_back()}>
         <Icon name={icons.undo_2}/> "Undo"
       </button>

@@ -1,1 +1,2 @@
-.moves { display: grid; grid-template-columns: 1fr 1fr; grid-auto-rows: minmax(3.5rem, auto); gap: 0.4rem }
+.moves { display: grid; grid-template-columns: repeat(3, 1fr); gap: 0.4rem; min-height: 4.9rem }
+.moves :global(button.move) { flex-direction: column; gap: 0.15rem; padding-inline: 0.25rem; text-align: center }

@@ -24,6 +24,14 @@ pub view PlantCard(bed: BedId, plant: Plant) {
   <Traits genome={variety.genome}/>
   <FlavorBars variety={variety}/>
   <div class="moves">
+    <MoveButton
+      label="Cross"
+      hint="Choose a partner"
+      refusal={if is_fertile(variety.genome) { none } else { :sterile }}
+      on.press={session.show(:crossing(bed))}
+    >
+      <Icon name={icons.flower}/>
+    </MoveButton>
     <ShootButton from={bed}/>
     <MoveButton
       label="Dig up"
@@ -52,7 +60,7 @@ view ShootButton(from: BedId) {
 
   <MoveButton
     label="Side shoot"
-    hint="Plant an exact copy"
+    hint="Plant a copy"
     refusal={session.game.refusal(move)}
     on.press={session.play(move)}
   >

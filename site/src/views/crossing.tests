@@ -1,0 +1,52 @@
+import test_tabs { css }
+
+import ../helpers { first_harvest, open_after, select_bed }
+import ../rules/moves { Move }
+
+with test_tabs
+
+test "the forecast counts the seedlings' sets for each partner" {
+  tab = open_after([])
+  tab.click("Cross")
+  expect tab.is_checked(css("#partner-2"))
+  expect tab.texts(css(".sum b")) == ["Half of 2 + half of 4 = 3 sets"]
+  tab.click(css("#partner-3"))
+  expect tab.texts(css(".sum b")) == ["Half of 2 + half of 2 = 2 sets"]
+  expect tab.count(css("dialog .mark")) == 4 and tab.count(css(".odds")) == 0
+}
+
+test "the forecast gives the odds against each blight that has arrived" {
+  tab = open_after(List.filled(18, Move.end_month))
+  tab.click("Cross")
+  expect tab.texts(css(".odds b")) == ["0%", "50%", "0%"]
+  tab.click("Not now")
+  select_bed(tab, 3)
+  tab.click("Cross")
+  expect tab.texts(css(".odds b")) == ["50%", "50%", "25%"]
+}
+
+test "a dry parent can be watered without leaving the cross" {
+  tab = open_after([])
+  tab.click("Cross")
+  tab.click(css("#partner-3"))
+  expect tab.is_disabled("Pollinate")
+  tab.click("Water Old Stony")
+  tab.click("Pollinate")
+  expect tab.count(css(".seedling")) == 3
+}
+
+test "there's no second cross in a month" {
+  tab = open_after([:cross(1, 3)])
+  tab.click("Cross")
+  expect tab.is_disabled("Pollinate") and tab.is_visible("You've made this month's cross.")
+}
+
+test "a seedless plant can't be either parent" {
+  tab = open_after(first_harvest)
+  tab.click("Cross")
+  tab.click(css("#partner-5"))
+  expect tab.is_disabled("Pollinate") and tab.count(css("dialog .mark")) == 0
+  tab.press("escape")
+  select_bed(tab, 5)
+  expect tab.is_disabled("Cross") and tab.is_visible("Three sets can't be halved.")
+}

@@ -1,0 +1,40 @@
+import test_tabs { css }
+
+import ../helpers { open_after, select_bed }
+
+with test_tabs
+
+test "the tray shows each parent's half, and its seedlings fill the empty beds" {
+  tab = open_after([])
+  tab.click("Cross")
+  tab.click("Pollinate")
+  expect tab.texts(css(".seedling:first-child .half:nth-of-type(1) .bead")) == ["N"]
+  expect tab.texts(css(".seedling:first-child .half:nth-of-type(2) .bead")) == ["F", "C"]
+
+  // Its flavor is guessed at 4 and 7, which is one point from Leela's wish and two from Joseph's.
+  expect tab.texts(css(".fans"))[0] == "Likeliest fans: Leela and Joseph"
+  tab.click("Plant Silk Tusk")
+  expect tab.is_disabled("Planted")
+  tab.click("Plant Temple Lantern")
+  expect tab.is_disabled("Plant Sunday Parrot")
+  tab.click("Back to the garden")
+  expect tab.texts(css("#bed-5 b, #bed-6 b")) == ["Silk Tusk", "Temple Lantern"]
+  expect tab.texts(css("#bed-5 .bead")) == ["N", "F", "C"]
+  expect tab.is_visible("Seed tray (1)")
+}
+
+test "a cross can't be undone, and its seedlings wait through a reload and a month" {
+  tab = open_after([])
+  tab.click("Cross")
+  tab.click("Pollinate")
+  tab.press("escape")
+  expect tab.is_disabled("Undo")
+  tab.reload()
+  tab.click("Next month")
+  select_bed(tab, 6)
+  tab.click("Plant Sunday Parrot")
+  expect tab.texts(css("#bed-6 b")) == ["Sunday Parrot"]
+  tab.click("Seed tray (2)")
+  expect tab.texts(css(".seedling button"))
+    == ["Plant Silk Tusk", "Planted", "Plant Temple Lantern"]
+}
