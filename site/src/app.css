@@ -1,6 +1,11 @@
-.play { display: grid; grid-template-columns: minmax(0, 1fr) 22rem; min-height: calc(100dvh - var(--bar-height)) }
-.outdoors { position: relative; display: flex; flex-direction: column }
-aside { background: var(--paper) }
+.play {
+  display: grid;
+  grid-template: "outdoors advice" auto "outdoors panel" 1fr / minmax(0, 1fr) 23rem;
+  min-height: calc(100dvh - var(--bar-height));
+}
+
+.outdoors { grid-area: outdoors; position: relative; display: flex; flex-direction: column }
+aside { grid-area: panel; background: var(--paper) }
 
 .raining::after {
   content: "";
@@ -14,5 +19,5 @@ aside { background: var(--paper) }
 @keyframes rain { to { background-position: -120px 480px } }
 
 @media (width < 1000px) {
-  .play { grid-template-columns: minmax(0, 1fr) }
+  .play { grid-template: "advice" "outdoors" "panel" 1fr / minmax(0, 1fr) }
 }

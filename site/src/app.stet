@@ -7,6 +7,7 @@ import ./session
 import ./views/bed_panel { BedPanel }
 import ./views/crossing { Crossing }
 import ./views/garden { Garden }
+import ./views/neighbor { Neighbor }
 import ./views/roadside { Roadside }
 import ./views/tasting { Tasting }
 import ./views/top_bar { TopBar }
@@ -17,6 +18,7 @@ view Page() {
     <TopBar/>
     <main>
       <div class="play">
+        <Neighbor/>
         <div class="outdoors" class.raining={weather_in(session.game.month) == :rain}>
           <Roadside/>
           <Garden/>

@@ -35,6 +35,11 @@ pub fn blights_in(month: Month) -> List<Blight> {
   Blight.all.filter(blight => blight.arrives <= month)
 }
 
+// Word of a blight comes three months ahead of it.
+pub fn rumor_in(month: Month) -> Blight? {
+  Blight.all.first_where(blight => 1 <= blight.arrives - month <= 3)
+}
+
 pub fn Valley.attacks(self, genome: Genome, month: Month) -> Bool {
   claim result == any blight: Blight { blight.arrives <= month and not genome.has(@shield(blight)) }
 

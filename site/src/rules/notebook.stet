@@ -3,7 +3,7 @@
 import json { Json }
 
 import ./fruit { Flavor, Fruit, fruit_of, guess_flavor }
-import ./genetics { Genome, Throw, cross, is_child_of, is_fertile }
+import ./genetics { ChromosomeSet, Genome, Throw, cross, is_child_of, is_fertile }
 import ./names { Name }
 
 // A variety is known by its position in the notebook.
@@ -25,6 +25,11 @@ pub const ancestors: List<Variety> = [
   Variety { name: "Elephant Horn", genome: [:flour, :butter, :yam, :clay], was_planted: true },
   Variety { name: "Red Aunty", genome: [:toffee, :plum, :lime, :reed], was_planted: true },
 ]
+
+pub fn ancestor_with(set: ChromosomeSet) -> Variety {
+  ancestors.first_where(ancestor => ancestor.genome.has(set))
+    else panic("every set is an ancestor's")
+}
 
 pub fn Variety.fruit(self) -> Fruit { fruit_of(@genome) }
 

@@ -1,0 +1,65 @@
+// Leela, who keeps the tea stall next door, suggests what to do next.
+import ./blight { Blight, blights_in, rumor_in }
+import ./calendar { last_month }
+import ./game { Game }
+import ./genetics { ChromosomeSet, Genome, is_fertile }
+import ./market { best_offer }
+import ./moves { every_bed }
+import ./plant { Stage }
+
+pub type Advice =
+  | taste_first
+  | sell_first
+  | cross
+  | cross_next_month
+  | find_a_parent(sets: Int)
+  | plant_seedling
+  | breed_resistance
+  | recover(ChromosomeSet)
+  | beware(Blight)
+  | water
+  | wait
+  | spread
+  | wind_down
+  | chat
+
+pub fn advise(game: Game) -> Advice {
+  if game.month + Stage.seedling.months_to_fruit > last_month { return :wind_down }
+  if first_lesson(game) is some(lesson) { return lesson }
+
+  crops = every_bed
+    .filter_map(bed => game.plant_in(bed))
+    .filter(plant => is_good_crop(game, game.variety(plant.variety).genome))
+  if crops.is_empty() { return toward_a_crop(game) }
+  if rumor_in(game.month) is some(blight) { return :beware(blight) }
+  if game.cans > 0 and crops.any(crop => crop.is_thirsty()) { return :water }
+  if not crops.any(crop => crop.stage.is_grown) { return :wait }
+  if crops.size < 3 { :spread } else { :chat }
+}
+
+fn is_good_crop(game: Game, genome: Genome) -> Bool {
+  not is_fertile(genome) and not game.valley().attacks(genome, game.month)
+}
+
+fn first_lesson(game: Game) -> Advice? {
+  if not game.sales.is_empty() { return none }
+  if game.customers().any(customer => best_offer(game, customer) is not none) { return :sell_first }
+  if every_bed.any(bed => game.refusal(:taste(bed)) is none) { :taste_first } else { none }
+}
+
+fn toward_a_crop(game: Game) -> Advice {
+  if game.tray.any(id => is_good_crop(game, game.variety(id).genome)) { return :plant_seedling }
+
+  parents = every_bed.filter_map(bed => game.genome_in(bed)).filter(genome => is_fertile(genome))
+  for blight in blights_in(game.month) {
+    shield = game.valley().shield(blight)
+    if not parents.any(parent => parent.has(shield)) { return :recover(shield) }
+  }
+
+  for sets in [2, 4] {
+    if not parents.any(parent => parent.size == sets) { return :find_a_parent(sets) }
+  }
+
+  if game.has_crossed { return :cross_next_month }
+  if blights_in(game.month).is_empty() { :cross } else { :breed_resistance }
+}

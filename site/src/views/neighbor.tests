@@ -1,0 +1,25 @@
+import test_tabs { css }
+
+import ../helpers { open_after }
+
+with test_tabs
+
+test "doing just what Leela says leads to a seedless banana" {
+  tab = open_after([])
+  lessons: List<(Text, List<Text>)> = [
+    ("press Taste", ["Taste bed 1", "Back to the garden"]),
+    ("Sell the bunch", [css("#buyer-farid .sell")]),
+    ("Cross it", ["Cross", "Pollinate", "Back to the garden"]),
+    ("seed tray", ["Seed tray (3)", "Plant Silk Tusk", "Back to the garden"]),
+    ("press Next month", ["Next month"]),
+    ("Press its drops", ["Water bed 5", "Next month"]),
+    ("side shoots", ["Side shoot", "Next month", "Taste bed 5"]),
+  ]
+
+  for (words, targets) in lessons {
+    expect tab.has_text(css(".advice"), words)
+    for target in targets { tab.click(target) }
+  }
+
+  expect tab.has_text(css(".note"), "Not one seed!")
+}
