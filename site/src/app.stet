@@ -8,6 +8,7 @@ import ./views/bed_panel { BedPanel }
 import ./views/crossing { Crossing }
 import ./views/garden { Garden }
 import ./views/neighbor { Neighbor }
+import ./views/outbreak { Outbreak }
 import ./views/roadside { Roadside }
 import ./views/tasting { Tasting }
 import ./views/top_bar { TopBar }
@@ -40,5 +41,6 @@ view Overlay() {
     :tasting(id) => <Tasting key={id} id={id}/>
     :crossing(bed) => <Crossing key={bed} mother={bed}/>
     :tray => <Tray/>
+    :outbreak(blight) => <Outbreak blight={blight}/>
   }
 }

@@ -3,12 +3,13 @@ import storage
 import extra/undo
 import widgets/toasts
 
+import ./rules/blight { Blight }
 import ./rules/game { Game }
 import ./rules/moves { BedId, Move }
 import ./rules/notebook { VarietyId }
 
 // A dialog that covers the garden.
-pub type Overlay = tasting(VarietyId) | crossing(BedId) | tray
+pub type Overlay = tasting(VarietyId) | crossing(BedId) | tray | outbreak(Blight)
 
 pub var selected_bed: BedId = 0
 pub var overlay: Overlay? = none
@@ -52,6 +53,13 @@ pub fn taste(bed: BedId) {
 
 pub fn cross(mother: BedId, father: BedId) {
   if play(:cross(mother, father)) { show(:tray) }
+}
+
+pub fn end_month() {
+  if not play(:end_month) { return }
+  for blight in Blight.all {
+    if blight.arrives == @game.month { show(:outbreak(blight)) }
+  }
 }
 
 pub fn take_back() {

@@ -9,6 +9,7 @@ import ../rules/game { cans_a_month, clearing_cost }
 import ../rules/moves { BedId, bed_count }
 import ../rules/plant { Plant, full_water }
 import ../session
+import ./outbreak { Rumor }
 import ./sets { Beads }
 
 pub view Garden() {
@@ -18,6 +19,7 @@ pub view Garden() {
         <Drops filled={session.game.cans} of={cans_a_month}/>
         "{session.game.cans.with_noun("can", "cans")} of water left"
       </p>
+      <Rumor/>
       if not session.game.tray.is_empty() {
         <button class="small" on.click={session.show(:tray)}>
           <Icon name={icons.sprout}/> "Seed tray ({session.game.tray.size})"

@@ -17,7 +17,7 @@ pub view TopBar() {
         value={session.game.coins}
       ></progress>
     </div>
-    <button class="next" on.click={session.play(:end_month)}>
+    <button class="next" on.click={session.end_month()}>
       "Next month" <Icon name={icons.arrow_right}/>
     </button>
   </header>

@@ -1,0 +1,41 @@
+import test_tabs { css }
+
+import ../helpers { open_after, select_bed }
+import ../rules/moves { Move }
+
+with test_tabs
+
+test "a blight is rumored three months ahead, but its shield stays secret" {
+  tab = open_after(List.filled(5, Move.end_month))
+  expect tab.count(css(".rumor")) == 0
+  for distance in ["3 months", "2 months", "1 month"] {
+    tab.click("Next month")
+    expect tab.texts(css(".rumor")) == ["Yellow Spot is {distance} away"]
+    expect tab.count(css(".shield")) == 0
+  }
+}
+
+test "Yellow Spot strikes a plant and its shoot alike, and spares Old Stony" {
+  tab = open_after([Move.plant_shoot(0, 4), :taste(0)] + List.filled(8, Move.end_month))
+  tab.click("Next month")
+  expect tab.texts(css(".toll")) == ["It has struck 4 of your 5 plants."]
+  expect tab.is_visible("Only the Moss set resists it, and that comes from Old Stony.")
+  tab.click("See the damage")
+  expect tab.texts(css("#bed-1 small, #bed-3 small, #bed-5 small"))
+    == ["Ripe, 4 hands", "Ripe, 6 hands", "Ripe, 4 hands"]
+  expect tab.count(css("#bed-5 .hand")) == 4
+  expect tab.count(css("#bed-5 .spot")) > 0 and tab.count(css("#bed-3 .spot")) == 0
+  expect tab.count(css(".bed .shield")) == 1 and tab.count(css("#bed-3 .shield")) == 1
+  expect tab.is_visible("Catches Yellow Spot")
+}
+
+test "Black Streak needs another ancestor" {
+  tab = open_after(List.filled(17, Move.end_month))
+  tab.double_click("Next month")
+  expect tab.is_visible("Only the Clay set resists it, and that comes from Elephant Horn.")
+  tab.press("escape")
+  select_bed(tab, 3)
+  expect tab.texts(css(".bed-panel .trait"))
+    == ["2 sets: seedy, can breed", "Resists Yellow Spot", "Catches Black Streak"]
+  expect tab.count(css("#bed-3 .streak")) > 0 and tab.count(css("#bed-2 .streak")) == 0
+}
