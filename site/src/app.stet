@@ -6,6 +6,7 @@ import ./rules/calendar { weather_in }
 import ./session
 import ./views/bed_panel { BedPanel }
 import ./views/crossing { Crossing }
+import ./views/ending { Ending }
 import ./views/garden { Garden }
 import ./views/neighbor { Neighbor }
 import ./views/outbreak { Outbreak }
@@ -42,5 +43,6 @@ view Overlay() {
     :crossing(bed) => <Crossing key={bed} mother={bed}/>
     :tray => <Tray/>
     :outbreak(blight) => <Outbreak blight={blight}/>
+    :ending => <Ending/>
   }
 }

@@ -9,7 +9,7 @@ import ./rules/moves { BedId, Move }
 import ./rules/notebook { VarietyId }
 
 // A dialog that covers the garden.
-pub type Overlay = tasting(VarietyId) | crossing(BedId) | tray | outbreak(Blight)
+pub type Overlay = tasting(VarietyId) | crossing(BedId) | tray | outbreak(Blight) | ending
 
 pub var selected_bed: BedId = 0
 pub var overlay: Overlay? = none
@@ -55,8 +55,10 @@ pub fn cross(mother: BedId, father: BedId) {
   if play(:cross(mother, father)) { show(:tray) }
 }
 
+// Once the game is over, this just shows its ending again.
 pub fn end_month() {
-  if not play(:end_month) { return }
+  if not @game.is_over { play(:end_month) }
+  if @game.is_over { show(:ending) }
   for blight in Blight.all {
     if blight.arrives == @game.month { show(:outbreak(blight)) }
   }

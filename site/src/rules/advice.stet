@@ -21,9 +21,11 @@ pub type Advice =
   | wait
   | spread
   | wind_down
+  | farewell
   | chat
 
 pub fn advise(game: Game) -> Advice {
+  if game.is_over { return :farewell }
   if game.month + Stage.seedling.months_to_fruit > last_month { return :wind_down }
   if first_lesson(game) is some(lesson) { return lesson }
 

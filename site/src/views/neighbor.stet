@@ -43,6 +43,8 @@ fn in_words(advice: Advice) -> Text {
     :spread =>
       "That seedless one will never be a parent. If it sells well, copy it with side shoots."
     :wind_down => "It's too late for seedlings now. Sell every bunch you can."
+    :farewell =>
+      "That's the last of the chips. In another valley, other sets may hold the resistance."
     :chat => small_talk[session.game.month % small_talk.size]
   }
 }

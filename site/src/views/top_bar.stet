@@ -18,9 +18,14 @@ pub view TopBar() {
       ></progress>
     </div>
     <button class="next" on.click={session.end_month()}>
-      "Next month" <Icon name={icons.arrow_right}/>
+      {next_step()} <Icon name={icons.arrow_right}/>
     </button>
   </header>
+}
+
+fn next_step() -> Text {
+  if session.game.is_over { return "See the result" }
+  if session.game.month == last_month { "Count the coins" } else { "Next month" }
 }
 
 view Calendar() {

@@ -1,0 +1,72 @@
+// How the thirty months turned out.
+import widgets/dialog
+
+import ../art/banana_plant { peel_hue }
+import ../art/cut_banana { CutBanana }
+import ../art/people { Person }
+import ../rules/accounts { best_seller, earned_by }
+import ../rules/customers { Customer }
+import ../rules/genetics { is_fertile }
+import ../rules/market { land_price }
+import ../rules/notebook { VarietyId }
+import ../session
+import ./plant_card { origin_of }
+import ./sets { Beads }
+import ./takings { Takings }
+
+table headline(spare_coins: Int) -> Str {
+  0..=499   => "The land is yours"
+  500..=999 => "The land is yours, and the bus stops here now"
+  1000..    => "The land is yours, and your chips are famous"
+  else      => "The land goes to someone else"
+}
+
+pub view Ending() {
+  spare_coins = session.game.coins - land_price
+  has_won = spare_coins >= 0
+
+  <dialog.Dialog class="roomy" aria-label="The end" on.close={session.close_overlay()}>
+    <div class="crowd" class.cheering={has_won}>
+      for customer in Customer.all {
+        <Person customer={customer} mood={if has_won { 5 } else { 1 }}/>
+      }
+    </div>
+    <hgroup class="verdict">
+      <h2>{headline(spare_coins)}</h2>
+      <p>
+        "You saved {session.game.coins.with_commas()} of the {land_price.with_commas()} coins, "
+        if has_won {
+          "with {spare_coins.with_commas()} to spare."
+        } else {
+          "and fell {(-spare_coins).with_commas()} short."
+        }
+      </p>
+    </hgroup>
+    if best_seller(session.game.sales) is some(id) { <BestSeller id={id}/> }
+    <Takings/>
+    <div class="dialog-buttons">
+      <button on.click={session.close_overlay()}>"Look around"</button>
+      <button class="primary" on.click={session.start_over()}>"Play again"</button>
+    </div>
+  </dialog.Dialog>
+}
+
+view BestSeller(id: VarietyId) {
+  variety = session.game.variety(id)
+
+  <div class="best-seller">
+    <CutBanana fruit={variety.fruit()} peel_hue={peel_hue(variety.genome)}/>
+    <div>
+      <h3>"Your best seller"</h3>
+      <p class="name"><b>{variety.name}</b> <Beads sets={variety.genome}/></p>
+      <p class="story">
+        "{origin_of(variety)}. It earned {earned_by(session.game.sales, id).with_commas()}, "
+        if is_fertile(variety.genome) {
+          "seeds and all."
+        } else {
+          "and will never have a seedling of its own."
+        }
+      </p>
+    </div>
+  </div>
+}

@@ -1,0 +1,36 @@
+import test_tabs { css }
+
+import ../helpers { open_after, open_game }
+import ../rules/gardener { play_until }
+import ../rules/moves { Move }
+
+test "exactly the land's price is enough" {
+  expect headline(0) == "The land is yours"
+  expect headline(-1) == "The land goes to someone else"
+}
+
+test "a poor game ends short, with its sales charted, and nothing more can be done" with test_tabs {
+  sales: List<Move> = [:taste(0), :end_month, :taste(1), :sell(0, :mina), :sell(1, :ravi)]
+  tab = open_after(sales + List.filled(28, Move.end_month))
+  tab.click("Count the coins")
+  expect tab.texts(css(".verdict > *"))
+    == ["The land goes to someone else", "You saved 30 of the 1,500 coins, and fell 1,470 short."]
+  expect tab.texts(css(".best-seller b, .story"))
+    == ["Honey Finger", "Wild ancestor. It earned 24, seeds and all."]
+  expect [1, 2, 3].filter_map(month => tab.attribute(css("dialog .month-{month}"), "height"))
+    == ["0", "15", "0"]
+  tab.click("Look around")
+  expect tab.is_disabled("Dig up") and tab.is_disabled("Undo")
+  tab.reload()
+  tab.click("See the result")
+  expect tab.is_visible("The land goes to someone else")
+}
+
+test "a good game buys the land, and another can begin" with test_tabs {
+  tab = open_game(play_until(1, :expects_both_blights, 30))
+  tab.click("Count the coins")
+  expect tab.is_visible("The land is yours")
+  tab.click("Play again")
+  expect tab.texts(css(".date, .savings b")) == ["January, month 1 of 30", "0"]
+  expect tab.count(css("dialog")) == 0
+}

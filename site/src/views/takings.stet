@@ -1,0 +1,46 @@
+// A bar chart of each month's sales, which marks where the blights began.
+import ../rules/accounts { takings_in }
+import ../rules/blight { blights_in }
+import ../rules/calendar { last_month }
+import ../session
+
+// Four customers can't pay more than 240 coins in a month.
+const scale_marks = [0, 80, 160, 240]
+
+fn across(month: Int) -> Int { 20 + month * 19 }
+fn down(coins: Int) -> F64 { 142.0 - F64(coins) / 2.0 }
+
+pub view Takings() {
+  total = session.game.sales.sum(sale => sale.coins)
+
+  <figure class="takings">
+    <svg viewBox="0 0 610 160" role="img" aria-label="Coins taken each month">
+      for coins in scale_marks {
+        <path class="rule" d="M28 {down(coins)} H602"/>
+        <text x="23" y={down(coins) + 3.5} text-anchor="end">"{coins}"</text>
+      }
+      for month in 1..=last_month {
+        coins = takings_in(session.game.sales, month)
+        <rect
+          class="month-{month}"
+          x={across(month) - 7}
+          y={down(coins)}
+          width="14"
+          height={down(0) - down(coins)}
+          rx="2"
+          data-tip="Month {month}: {coins.with_noun("coin", "coins")}"
+        />
+        if month == 1 or month % 5 == 0 {
+          <text x={across(month)} y="156" text-anchor="middle">"{month}"</text>
+        }
+      }
+      for blight in blights_in(session.game.month) {
+        <path class="arrival" d="M{across(blight.arrives) - 9} 4 V{down(0)}"/>
+        <text x={across(blight.arrives) - 4} y="13">{blight.label}</text>
+      }
+    </svg>
+    <figcaption>
+      "Coins taken each month: {total.with_commas()} in all, before spending."
+    </figcaption>
+  </figure>
+}
