@@ -2,8 +2,10 @@ import widgets/dialog
 import widgets/toasts
 import widgets/tooltips
 
+import ./keys
 import ./rules/calendar { weather_in }
 import ./session
+import ./views/almanac { Almanac }
 import ./views/bed_panel { BedPanel }
 import ./views/crossing { Crossing }
 import ./views/ending { Ending }
@@ -16,7 +18,7 @@ import ./views/top_bar { TopBar }
 import ./views/tray { Tray }
 
 view Page() {
-  <div class="light">
+  <div class="light" on.keydown={keys.press(event)}>
     <TopBar/>
     <main>
       <div class="play">
@@ -27,6 +29,7 @@ view Page() {
         </div>
         <aside><BedPanel/></aside>
       </div>
+      <Almanac/>
     </main>
     <Overlay/>
     <dialog.ConfirmDialog/>

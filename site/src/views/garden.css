@@ -7,7 +7,7 @@
 }
 
 .tools { display: flex; flex-wrap: wrap; align-items: center; gap: 0.4rem }
-.tools button { background: var(--paper) }
+.tools button, .tools a { background: var(--paper) }
 .barrel { display: flex; align-items: center; gap: 0.4rem; margin: 0 auto 0 0; font-weight: 600 }
 
 .beds {

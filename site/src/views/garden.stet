@@ -28,6 +28,7 @@ pub view Garden() {
       <button class="small" disabled={not session.can_undo} on.click={session.take_back()}>
         <Icon name={icons.undo_2}/> "Undo"
       </button>
+      <a class="button small" href="#almanac"><Icon name={icons.book_open}/> "Almanac"</a>
       <button class="small" on.click={await offer_new_game()}>"New game"</button>
     </div>
     <ol class="beds">

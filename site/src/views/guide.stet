@@ -1,0 +1,68 @@
+// How to play.
+import widgets/shortcuts
+
+import ../keys
+import ../rules/calendar { last_month }
+import ../rules/customers { coins_a_hand }
+import ../rules/game { cans_a_month }
+import ../rules/genetics { Genome, cross }
+import ../rules/market { land_price }
+import ../rules/notebook { ancestors }
+import ./sets { Beads }
+
+pub view Guide() {
+  <div class="guide">
+    <article>
+      <h2>"Breed"</h2>
+      <p>
+        "A seedling gets half of each parent's chromosome sets, picked at random. Its flavor is their average, give or take a point, so taste it."
+      </p>
+      <Example mother={ancestors[0].genome} father={ancestors[1].genome} outcome="seedy"/>
+      <Example mother={ancestors[2].genome} father={ancestors[3].genome} outcome="seedy"/>
+      <Example
+        mother={ancestors[0].genome}
+        father={ancestors[2].genome}
+        outcome="seedless, and sterile"
+      />
+    </article>
+    <article>
+      <h2>"Grow"</h2>
+      <p>
+        "A seedling fruits in three months and a side shoot in two, and each fruits again two months after you sell its bunch."
+      </p>
+      <p>
+        "A dry plant won't grow, cross or give a shoot. A fair month takes one drop from each bed, a hot one takes both, and rain fills them. You have {cans_a_month} cans a month, and each fills a bed."
+      </p>
+    </article>
+    <article>
+      <h2>"Sell"</h2>
+      <p>
+        "Four regulars come each month, and each buys one bunch. The nearer its flavor is to their wish, the more stars they give. Seeds cost two stars, and a dozen or more cost three."
+      </p>
+      <p>
+        "A hand of bananas fetches from {coins_a_hand(1)} coin for one star to {coins_a_hand(5)} for five. End month {last_month} with {land_price.with_commas()} coins to buy the land."
+      </p>
+    </article>
+    <article>
+      <h2>"Survive"</h2>
+      <p>
+        "Leaf blight shrinks a bunch from six hands to one. Just one chromosome set resists each blight, and you won't know which until it comes."
+      </p>
+      <p>
+        "Side shoots are exact copies, so they all sicken together. Every bed that you leave to a seedy ancestor is insurance."
+      </p>
+    </article>
+    <article class="keys wide-only">
+      <h2>"Keys"</h2>
+      <shortcuts.Sheet commands={keys.commands}/>
+    </article>
+  </div>
+}
+
+view Example(mother: Genome, father: Genome, outcome: Str) {
+  child = cross(mother, father, 0, 0) else return
+
+  <p class="example">
+    <Beads sets={mother}/> "×" <Beads sets={father}/> "→" <Beads sets={child}/> <b>{outcome}</b>
+  </p>
+}
