@@ -17,6 +17,10 @@
   --font-heading: "Iowan Old Style", "Palatino Linotype", Georgia, serif;
 }
 
+@media (width < 800px) {
+  :root { --bar-height: 5.6rem }
+}
+
 body, .light { background: var(--parchment); color: var(--ink) }
 
 h2 { margin: 0; font: 700 1.55rem / 1.15 var(--font-heading); overflow-wrap: anywhere }
@@ -35,7 +39,20 @@ dialog { background: var(--paper); color: var(--ink) }
 dialog::backdrop { background: #14291ba0 }
 dialog.roomy { width: 48rem; max-width: calc(100vw - 1.5rem) }
 
-.dialog-buttons { display: flex; flex-wrap: wrap; align-items: center; justify-content: end; gap: 0.5rem; margin-top: 1rem }
+.dialog-buttons {
+  position: sticky;
+  bottom: 0;
+  display: flex;
+  flex-wrap: wrap;
+  align-items: center;
+  justify-content: end;
+  gap: 0.5rem;
+  margin: 0;
+  padding-top: 0.75rem;
+  background: var(--paper);
+  box-shadow: 0 1.5rem var(--paper);
+}
+
 .dialog-buttons p { margin: 0 auto 0 0; color: var(--chili); font-weight: 600 }
 
 @media (prefers-reduced-motion: reduce) {

@@ -1,11 +1,12 @@
 .play {
   display: grid;
-  grid-template: "outdoors advice" auto "outdoors panel" 1fr / minmax(0, 1fr) 23rem;
+  grid-template: "outdoors advice" auto "outdoors panel" 1fr / minmax(0, 1fr) clamp(20rem, 29vw, 26rem);
   min-height: calc(100dvh - var(--bar-height));
 }
 
 .outdoors { grid-area: outdoors; position: relative; display: flex; flex-direction: column }
 aside { grid-area: panel; background: var(--paper) }
+#panel-top { display: none }
 
 .raining::after {
   content: "";
@@ -20,4 +21,7 @@ aside { grid-area: panel; background: var(--paper) }
 
 @media (width < 1000px) {
   .play { grid-template: "advice" "outdoors" "panel" 1fr / minmax(0, 1fr) }
+
+  /* Here the panel is below the garden, so choosing a bed scrolls this much of it into view. */
+  #panel-top { display: block; position: absolute; width: 1px; height: min(22rem, 45dvh) }
 }

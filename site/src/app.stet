@@ -27,7 +27,10 @@ view Page() {
           <Roadside/>
           <Garden/>
         </div>
-        <aside><BedPanel/></aside>
+        <aside>
+          <div id="panel-top"></div>
+          <BedPanel/>
+        </aside>
       </div>
       <Almanac/>
     </main>

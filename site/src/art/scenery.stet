@@ -4,32 +4,39 @@ import ../rules/calendar { Weather }
 pub view Landscape(weather: Weather) {
   <svg
     class="landscape sky-{weather.name}"
-    viewBox="0 0 1000 240"
-    preserveAspectRatio="xMidYMax slice"
+    viewBox="0 0 1999 240"
+    preserveAspectRatio="xMinYMax slice"
     aria-hidden="true"
   >
     <circle class="sun" cx="40" cy="30" r="24"/>
-    for x in [110, 380, 590, 840] {
-      <path
-        class="cloud"
-        d="M{x} {24 + x % 17} a12 12 0 0 1 14 -13 a19 19 0 0 1 36 -2 a14 14 0 0 1 18 15Z"
-      />
-    }
-    <path d="M0 130 Q90 60 190 100 T400 96 T640 110 T850 84 T1000 110 V240 H0Z" fill="#8fbfae"/>
-    <path d="M0 160 Q130 118 270 150 T540 146 T790 152 T1000 138 V240 H0Z" fill="#6fa878"/>
-    for x in [222, 408, 596, 782, 975] {
-      <g transform="translate({x} 186)" fill="none" stroke-linecap="round">
-        <path d="M0 0 Q7 -24 3 -46" stroke="#76694a" stroke-width="3"/>
-        <path
-          d="M3 -46 q-12 -8 -22 4 M3 -46 q12 -8 22 4 M3 -46 q-6 -13 -16 -10 M3 -46 q6 -13 16 -10 M3 -46 q-10 2 -12 13 M3 -46 q10 2 12 13"
-          stroke="#3f7d4d"
-          stroke-width="3.5"
-        />
-      </g>
-    }
-    <path d="M0 182 Q500 172 1000 182 V240 H0Z" fill="#ecd3a3"/>
-    <path d="M0 234 Q120 226 260 233 T520 233 T780 233 T1000 232 V241 H0Z" fill="#cfe29a"/>
+    <Countryside/>
+    // A wide window shows the same hills again, mirrored.
+    <g transform="translate(1999 0) scale(-1 1)"><Countryside/></g>
   </svg>
+}
+
+// Each layer is a little wider than the one behind it, which hides the mirror's seam.
+view Countryside() {
+  for x in [110, 380, 590, 840] {
+    <path
+      class="cloud"
+      d="M{x} {24 + x % 17} a12 12 0 0 1 14 -13 a19 19 0 0 1 36 -2 a14 14 0 0 1 18 15Z"
+    />
+  }
+  <path d="M0 130 Q90 60 190 100 T400 96 T640 110 T850 84 T1000 110 V240 H0Z" fill="#8fbfae"/>
+  <path d="M0 160 Q130 118 270 150 T540 146 T790 152 T1002 138 V240 H0Z" fill="#6fa878"/>
+  for x in [222, 408, 596, 782, 975] {
+    <g transform="translate({x} 186)" fill="none" stroke-linecap="round">
+      <path d="M0 0 Q7 -24 3 -46" stroke="#76694a" stroke-width="3"/>
+      <path
+        d="M3 -46 q-12 -8 -22 4 M3 -46 q12 -8 22 4 M3 -46 q-6 -13 -16 -10 M3 -46 q6 -13 16 -10 M3 -46 q-10 2 -12 13 M3 -46 q10 2 12 13"
+        stroke="#3f7d4d"
+        stroke-width="3.5"
+      />
+    </g>
+  }
+  <path d="M0 182 Q500 172 1004 182 V240 H0Z" fill="#ecd3a3"/>
+  <path d="M0 234 Q120 226 260 233 T520 233 T780 233 T1006 232 V241 H0Z" fill="#cfe29a"/>
 }
 
 pub view ChipStall(is_seedless: Bool) {

@@ -15,6 +15,6 @@
 
 .best-seller { display: grid; grid-template-columns: 1fr 2fr; align-items: center; gap: 1rem }
 .best-seller p { margin: 0 }
-.best-seller .name { display: flex; align-items: center; gap: 0.5rem; margin-top: 0.3rem; font: 1.25rem var(--font-heading) }
+.best-seller .name { display: flex; align-items: center; gap: 0.5rem; margin-top: 0.6rem; font: 1.25rem var(--font-heading) }
 
 @keyframes hop { to { translate: 0 -0.5rem } }

@@ -10,6 +10,9 @@ pub view FlavorMap(flavors: [Flavor], caption: Str) {
   <figure class="flavor-map">
     <svg viewBox="0 0 326 208" role="img" aria-label="A chart of sweetness and starch">
       <Axes/>
+      for i, flavor in flavors key i {
+        <circle class="mark" cx={across(flavor.sweetness)} cy={down(flavor.starch)} r="11"/>
+      }
       for customer in Customer.all {
         <g
           class="wish-{customer.name}"
@@ -18,9 +21,6 @@ pub view FlavorMap(flavors: [Flavor], caption: Str) {
           <g transform="scale(0.55)"><Head customer={customer}/></g>
           <text class="name" x="13" y="3">{customer.label}</text>
         </g>
-      }
-      for i, flavor in flavors key i {
-        <circle class="mark" cx={across(flavor.sweetness)} cy={down(flavor.starch)} r="9"/>
       }
     </svg>
     <figcaption>{caption}</figcaption>

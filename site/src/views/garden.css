@@ -1,4 +1,6 @@
 .garden {
+  /* The two rows of beds share the height that the stall and the labels leave. */
+  --plant-height: min(clamp(120px, (100dvh - 440px) / 2, 320px), 25vw);
   display: grid;
   flex: 1;
   grid-template-rows: auto 1fr;
@@ -6,16 +8,16 @@
   background: linear-gradient(#cfe29a, #a9cd74);
 }
 
-.tools { display: flex; flex-wrap: wrap; align-items: center; gap: 0.4rem }
+.tools, .buttons { display: flex; flex-wrap: wrap; align-items: center; gap: 0.4rem }
 .tools button, .tools a { background: var(--paper) }
 .barrel { display: flex; align-items: center; gap: 0.4rem; margin: 0 auto 0 0; font-weight: 600 }
 
 .beds {
   display: grid;
   grid-template-columns: repeat(4, minmax(0, 1fr));
-  align-content: space-evenly;
+  align-content: start;
   gap: 0.25rem;
-  margin: 0;
+  margin: 0.4rem 0 0;
   padding: 0;
   list-style: none;
 }
@@ -39,8 +41,8 @@
 .plot:hover { background: #ffffff26 }
 .plot[aria-pressed="true"] { background: #fffbe055; box-shadow: inset 0 0 0 2px var(--paper) }
 
-/* The two rows of beds share the height that the stall and the labels leave. */
-.picture { width: 100%; height: clamp(120px, (100dvh - 470px) / 2, 270px); overflow: visible; pointer-events: none }
+.bed-number { position: absolute; top: 0.3rem; left: 0.6rem; color: #3f5f2b; font-size: 0.75rem; font-weight: 700 }
+.picture { width: 100%; height: var(--plant-height); overflow: visible; pointer-events: none }
 
 .tag {
   display: grid;
@@ -66,9 +68,12 @@
 
 .water {
   position: absolute;
-  bottom: 4rem;
+  top: calc(var(--plant-height) - 2.2rem);
   left: max(0.1rem, 50% - 6rem);
+  display: flex;
+  align-items: center;
   width: auto;
+  min-height: 0;
   padding: 0.45rem;
   border-radius: 1rem;
   background: #eef8ff;
@@ -94,15 +99,16 @@
 .taste:hover { background: #8f2613 }
 
 @media (width < 1200px) {
+  .garden { --plant-height: min(clamp(120px, (100dvh - 520px) / 2, 160px), 25vw) }
   .tag { justify-items: center; padding-inline: 0.3rem; text-align: center }
   .tag :global(.beads) { grid-area: auto; margin: 0.45rem 0 0 }
-  .water { bottom: auto; top: calc(clamp(120px, (100dvh - 470px) / 2, 270px) - 2.4rem) }
 }
 
 @media (width < 600px) {
   .garden { padding-inline: 0.3rem }
-  .picture { height: 100px }
+  .tools :is(button, a) { padding-inline: 0.45rem; font-size: 0.75rem }
+  .taste { top: 0; padding: 0.25rem 0.5rem; font-size: 0.75rem }
   .tag b { font-size: 0.72rem }
   .tag small { font-size: 0.65rem }
-  .water { top: 72px; padding: 0.35rem 0.2rem }
+  .water { top: calc(var(--plant-height) - 1.4rem); padding: 0.3rem 0.2rem }
 }

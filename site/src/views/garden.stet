@@ -20,21 +20,27 @@ pub view Garden() {
         "{session.game.cans.with_noun("can", "cans")} of water left"
       </p>
       <Rumor/>
-      if not session.game.tray.is_empty() {
-        <button class="small" on.click={session.show(:tray)}>
-          <Icon name={icons.sprout}/> "Seed tray ({session.game.tray.size})"
-        </button>
-      }
-      <button class="small" disabled={not session.can_undo} on.click={session.take_back()}>
-        <Icon name={icons.undo_2}/> "Undo"
-      </button>
-      <a class="button small" href="#almanac"><Icon name={icons.book_open}/> "Almanac"</a>
-      <button class="small" on.click={await offer_new_game()}>"New game"</button>
+      <Buttons/>
     </div>
     <ol class="beds">
       for bed in 0..bed_count { <BedPlot bed={bed}/> }
     </ol>
   </section>
+}
+
+view Buttons() {
+  <div class="buttons">
+    if not session.game.tray.is_empty() {
+      <button class="small" on.click={session.show(:tray)}>
+        <Icon name={icons.sprout}/> "Seed tray ({session.game.tray.size})"
+      </button>
+    }
+    <button class="small" disabled={not session.can_undo} on.click={session.take_back()}>
+      <Icon name={icons.undo_2}/> "Undo"
+    </button>
+    <a class="button small" href="#almanac"><Icon name={icons.book_open}/> "Almanac"</a>
+    <button class="small" on.click={await offer_new_game()}>"New game"</button>
+  </div>
 }
 
 fn offer_new_game() {
@@ -48,13 +54,15 @@ fn offer_new_game() {
   if is_sure { session.start_over() }
 }
 
+fn choose(bed: BedId) {
+  session.select(bed)
+  Window.scroll_into_view("panel-top")
+}
+
 view BedPlot(bed: BedId) {
   <li class="bed" id="bed-{bed + 1}" tabindex="-1">
-    <button
-      class="plain plot"
-      aria-pressed={bed == session.selected_bed}
-      on.click={session.select(bed)}
-    >
+    <button class="plain plot" aria-pressed={bed == session.selected_bed} on.click={choose(bed)}>
+      <span class="bed-number">"{bed + 1}"</span>
       match session.game.beds[bed] {
         :planted(plant) => <Planted plant={plant}/>
         :empty => <Unplanted title="Empty bed" note="Ready to plant">

@@ -12,7 +12,7 @@ const small_talk: List<Text> = [
   "Four sets crossed with four give four. That's how to get Toffee and Butter into one parent.",
   "A dry plant stops growing, but it never dies. Save your cans for the ones that pay.",
   "A plant won't start its next bunch until you sell the ripe one.",
-  "Two ancestors can share a bed, as their child. But half of each one's sets are lost.",
+  "A fertile child can stand in for both its parents and save you a bed. It has only half their sets, mind.",
 ]
 
 pub view Neighbor() {

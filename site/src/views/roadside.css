@@ -72,9 +72,13 @@ q { font: italic 0.95rem / 1.15 var(--font-heading); quotes: none }
 @keyframes arrive { from { translate: 2.5rem 0; opacity: 0 } }
 @keyframes pop { 40% { scale: 1.25 } }
 
-@media (width < 760px) {
-  .roadside { grid-template-columns: minmax(0, 1fr); padding-inline: 0.3rem }
+@media (width < 760px), (1000px <= width < 1120px) {
+  .roadside { grid-template-columns: minmax(0, 1fr) }
   .pitch { display: none }
+}
+
+@media (width < 600px) {
+  .roadside { padding-inline: 0.3rem }
   .queue { gap: 0.25rem }
   .bubble { padding: 0.3rem 0.2rem }
   .who { flex-direction: column; align-items: center }

@@ -31,7 +31,7 @@ progress::-moz-progress-bar { background: var(--banana) }
 .next:focus-visible { outline-color: var(--paper) }
 
 @media (width < 800px) {
-  .top-bar { position: static; flex-wrap: wrap; justify-content: space-between; column-gap: 0.5rem; padding: 0.5rem 0.6rem }
+  .top-bar { flex-wrap: wrap; justify-content: space-between; column-gap: 0.5rem; row-gap: 0.1rem; padding: 0.35rem 0.6rem }
   h1 { font-size: 1.1rem }
   h1 em { display: block }
   .calendar, .savings { order: 1; min-width: 45%; font-size: 0.85rem }

@@ -52,14 +52,14 @@ fn entry_for(id: VarietyId) -> Entry {
 
 pub view VarietyTable() {
   live columns = [
-    data_table.column("name", "Variety"),
-    data_table.column("sets", "Sets"),
-    data_table.column("origin", "Parents"),
-    data_table.column("sweetness", "Sweetness"),
-    data_table.column("starch", "Starch"),
-    data_table.column("seeds", "Seeds"),
-    data_table.column("beds", "Beds"),
-    data_table.column("earned", "Earned"),
+    data_table.column("name", "Variety", width: 180),
+    data_table.column("sets", "Sets", width: 120),
+    data_table.column("origin", "Parents", width: 290),
+    data_table.column("sweetness", "Sweetness", width: 120),
+    data_table.column("starch", "Starch", width: 100),
+    data_table.column("seeds", "Seeds", width: 100),
+    data_table.column("beds", "Beds", width: 100),
+    data_table.column("earned", "Earned", width: 100),
   ]
   live table = data_table.table(
     @planted_ids.map(id => entry_for(id)),

@@ -1,0 +1,17 @@
+import test_tabs { css }
+
+import ./helpers { open_game, select_bed }
+import ./rules/gardener { play_until }
+
+with test_tabs
+
+test "a full garden fits a phone, where choosing a bed brings its buttons into view" {
+  tab = open_game(play_until(1, :expects_both_blights, 12))
+  tab.resize(360, 780)
+  expect not tab.overflows_horizontally(css("html"))
+  select_bed(tab, 1)
+  buttons = tab.bounding_box(css(".moves"))
+  expect buttons.y + buttons.height <= 780.0
+  tab.click("Cross")
+  expect not tab.overflows_horizontally(css("dialog"))
+}
