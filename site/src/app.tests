@@ -15,3 +15,9 @@ test "a full garden fits a phone, where choosing a bed brings its buttons into v
   tab.click("Cross")
   expect not tab.overflows_horizontally(css("dialog"))
 }
+
+test "random presses don't break the page, early or late in a game" {
+  set_time_limit(2m)
+  tab = open_game(play_until(2, :expects_both_blights, each(1, 9, 18, 29)))
+  tab.run_random_steps(40)
+}

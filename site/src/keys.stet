@@ -24,7 +24,8 @@ pub fn press(event: KeyEvent) {
     :next_bed => session.select((session.selected_bed + 1) % bed_count)
     :water => session.play(:water(session.selected_bed))
     :taste => session.taste(session.selected_bed)
-    :end_month => session.end_month()
+    // A month can't be taken back, so a held key mustn't run through several.
+    :end_month => if not event.repeat { session.end_month() }
     :undo => session.take_back()
   }
 }

@@ -13,3 +13,11 @@ test "the keys work in the garden, but not behind a dialog" with test_tabs {
   tab.press("escape")
   expect tab.texts(css(".date")) == ["February, month 2 of 30"]
 }
+
+test "holding N ends just one month" with test_tabs {
+  tab = open_after([])
+  tab.key_down("n")
+  for _ in 0..3 { tab.key_repeat("n") }
+  tab.key_up("n")
+  expect tab.texts(css(".date")) == ["February, month 2 of 30"]
+}

@@ -22,6 +22,12 @@ live saved = storage.slot("game", @first_game, on.outside_change: forget_last_ga
 pub live game = @saved.value
 pub live can_undo = @history.can_undo()
 
+task report_lost_game {
+  run while @saved.is_unreadable
+
+  toasts.show("Your saved game couldn't be read, so this is a new one.", kind: :warning)
+}
+
 fn random_game() -> Game { Game(u32(Random.below(1_000_000_000))) }
 
 // Taking back one of these would let the player see the future and then change it.

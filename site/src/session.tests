@@ -51,4 +51,23 @@ test "a saved game that breaks the rules gives way to a new one" {
   tab.store(:local, "game", text.replace(good, bad))
   tab.reload()
   expect tab.texts(css(".date")) == ["January, month 1 of 30"]
+  expect tab.is_visible("Your saved game couldn't be read, so this is a new one.")
+}
+
+test "a question left open doesn't dig up what another tab has planted since" {
+  first = open_after([:plant_shoot(1, 4)])
+  second = open_tab("/")
+  first.click("Dig up")
+  for target in ["Dig up", "Dig it up", "Copy Red Aunty"] { second.click(target) }
+  first.click("Dig it up")
+  expect first.texts(css("#bed-1 b")) == ["Red Aunty"]
+}
+
+test "a dialog closes when another tab starts over" {
+  first = open_after([:cross(0, 1)])
+  second = open_tab("/")
+  first.click("Seed tray (3)")
+  expect first.count(css("dialog")) == 1
+  for target in ["New game", "Start over"] { second.click(target) }
+  expect first.count(css("dialog")) == 0
 }

@@ -5,6 +5,7 @@ import ./game { Game }
 import ./genetics { ChromosomeSet, Genome, is_fertile }
 import ./market { best_offer }
 import ./moves { every_bed }
+import ./notebook { VarietyId }
 import ./plant { Stage }
 
 pub type Advice =
@@ -19,7 +20,7 @@ pub type Advice =
   | beware(Blight)
   | water
   | wait
-  | spread
+  | spread(VarietyId)
   | wind_down
   | farewell
   | chat
@@ -35,8 +36,8 @@ pub fn advise(game: Game) -> Advice {
   if crops.is_empty() { return toward_a_crop(game) }
   if rumor_in(game.month) is some(blight) { return :beware(blight) }
   if game.cans > 0 and crops.any(crop => crop.is_thirsty()) { return :water }
-  if not crops.any(crop => crop.stage.is_grown) { return :wait }
-  if crops.size < 3 { :spread } else { :chat }
+  grown = crops.first_where(crop => crop.stage.is_grown) else return :wait
+  if crops.size < 3 { :spread(grown.variety) } else { :chat }
 }
 
 fn is_good_crop(game: Game, genome: Genome) -> Bool {

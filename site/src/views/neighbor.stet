@@ -40,8 +40,7 @@ fn in_words(advice: Advice) -> Text {
       "They have {blight.label} in the next valley. I wouldn't dig up any wild plants just now."
     :water => "A seedless plant is dry, and won't grow. Press its drops to water it."
     :wait => "Now it needs time. Keep a drop of water in its bed, and press Next month."
-    :spread =>
-      "That seedless one will never be a parent. If it sells well, copy it with side shoots."
+    :spread(id) => "{session.game.variety(id).name} is doing well, but it will never be a parent. If it sells well, copy it with side shoots."
     :wind_down => "It's too late for seedlings now. Sell every bunch you can."
     :farewell =>
       "That's the last of the chips. In another valley, other sets may hold the resistance."
