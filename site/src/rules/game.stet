@@ -172,7 +172,16 @@ fn Game.sell(edit self, bed: BedId, customer: Customer) {
   @beds[bed] = :planted(Plant { ..plant, stage: :resting })
 }
 
+spec fn Game.can_breed(self, bed: BedId) -> Bool {
+  @plant_in(bed) is some(plant)
+    and plant.stage.is_grown
+    and plant.water > 0
+    and @genome_in(bed)?.size != 3
+}
+
 fn Game.cross(edit self, mother: BedId, father: BedId) {
+  claim succeeds
+    == old (@can_breed(mother) and @can_breed(father) and mother != father and not @has_crossed)
   claim if succeeds {
     @tray.size == seedlings_a_cross
       and old @genome_in(mother) is some(hers)

@@ -4,6 +4,7 @@ import ./fruit { Fruit, fruit_of }
 import ./game { Game }
 import ./genetics { is_child_of }
 import ./moves { BedId, Move }
+import ./notebook { VarietyId }
 
 fn after(before: Game, move: Move) -> Game? {
   var game = before
@@ -20,6 +21,25 @@ pub proof fn a_seedling_has_half_of_each_parent(before: Game, mother: BedId, fat
       and every id in game.tray {
         is_child_of(game.variety(id).genome, mothers_sets, fathers_sets)
       }
+  }
+}
+
+fn is_thriving(game: Game, bed: BedId) -> Bool {
+  game.plant_in(bed) is some(plant) and plant.stage.is_grown and plant.water > 0
+}
+
+// Two grown plants with water can always make the month's cross, unless one has three sets.
+pub proof fn only_three_sets_stop_a_cross(game: Game, mother: BedId, father: BedId) {
+  require not game.is_over and not game.has_crossed and mother != father
+  require is_thriving(game, mother) and is_thriving(game, father)
+  claim (after(game, :cross(mother, father)) is none)
+    == (game.genome_in(mother)?.size == 3 or game.genome_in(father)?.size == 3)
+}
+
+// A seedling has the same sets in its bed as it had in the tray.
+pub proof fn a_seedling_is_planted_as_it_is(before: Game, id: VarietyId, to: BedId) {
+  claim if after(before, :plant_seedling(id, to)) is some(game) {
+    before.tray.has(id) and game.genome_in(to) == before.variety(id).genome
   }
 }
 
