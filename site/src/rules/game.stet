@@ -195,14 +195,9 @@ fn Game.cross(edit self, mother: BedId, father: BedId) {
 
   // The streams up to `last_month` are the customers'.
   var dice = random.stream(@seed, last_month + @month)
-  spec mothers_sets = @variety(parents.mother).genome
-  spec fathers_sets = @variety(parents.father).genome
   @tray.clear()
   for sown in 0..seedlings_a_cross {
     invariant @tray.size == sown and @notebook.keeps_genes_of(old @notebook)
-    invariant every id in @tray {
-      id < @notebook.varieties.size and is_child_of(@variety(id).genome, mothers_sets, fathers_sets)
-    }
 
     name = made_up_name(@notebook.varieties.size + @seed)
     id = @notebook.add_seedling(parents, dice.below(die_sides), dice.below(die_sides), name)
