@@ -1,7 +1,9 @@
 import test_tabs { css }
 
 import ../helpers { open_after, open_game, select_bed }
+import ../rules/game { Game }
 import ../rules/gardener { play_until }
+import ../rules/moves { Move }
 
 with test_tabs
 
@@ -52,4 +54,20 @@ test "an overgrown bed can't be cleared without the money" {
   tab = open_after([])
   select_bed(tab, 7)
   expect tab.is_disabled("Clear it for 80 coins") and tab.is_visible("You haven't enough coins.")
+}
+
+test "clearing opens just the chosen bed, for 80 coins" {
+  var game = Game(0)
+  while game.coins < 80 {
+    game.play(:end_month)
+    for move in [Move.water(0), :taste(0), :sell(0, :mina)] {
+      if game.refusal(move) is none { game.play(move) }
+    }
+  }
+
+  // Mina has now bought four bunches, at 24 coins each.
+  tab = open_game(game)
+  select_bed(tab, 8)
+  tab.click("Clear it for 80 coins")
+  expect tab.texts(css(".savings b, #bed-7 b, #bed-8 b")) == ["16", "Overgrown", "Empty bed"]
 }

@@ -33,6 +33,7 @@ test "a dry parent can be watered without leaving the cross" {
   tab.click("Water Old Stony")
   tab.click("Pollinate")
   expect tab.count(css(".seedling")) == 3
+  expect tab.count(css(".seedling .bead")) == 6 and tab.has_text(css(".brood"), "From Old Stony")
 }
 
 test "there's no second cross in a month" {

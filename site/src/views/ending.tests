@@ -19,6 +19,7 @@ test "a poor game ends short, with its sales charted, and nothing more can be do
     == ["Honey Finger", "Wild ancestor. It earned 24, seeds and all."]
   expect [1, 2, 3].filter_map(month => tab.attribute(css("dialog .month-{month}"), "height"))
     == ["0", "15", "0"]
+  expect tab.is_visible("Coins taken each month: 30 in all, before spending.")
   tab.click("Look around")
   expect tab.is_disabled("Dig up") and tab.is_disabled("Undo")
   tab.reload()

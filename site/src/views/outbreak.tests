@@ -39,3 +39,13 @@ test "Black Streak needs another ancestor" {
     == ["2 sets: seedy, can breed", "Resists Yellow Spot", "Catches Black Streak"]
   expect tab.count(css("#bed-3 .streak")) > 0 and tab.count(css("#bed-2 .streak")) == 0
 }
+
+test "a blighted bunch is offered, and paid for, by the hands that it has left" {
+  tab = open_after([Move.taste(0)] + List.filled(9, Move.end_month))
+
+  // Only Mina gives Honey Finger more than one star, which is a coin a hand.
+  expect tab.texts(css(".who b"))[0] != "Mina"
+  expect tab.texts(css(".buyer:first-child .price")) == ["★☆☆☆☆ 4 coins"]
+  tab.click(css(".buyer:first-child .sell"))
+  expect tab.texts(css(".savings b")) == ["4"]
+}

@@ -11,7 +11,9 @@ test "tasting turns a guess into figures, and shows each seed" {
   expect tab.texts(css(".bed-panel .figure")) == ["about 9", "about 4"]
   tab.click("Taste bed 1")
   expect tab.texts(css(".tasting .figure")) == ["9", "3", "9"]
-  expect tab.count(css(".tasting .seed")) == 9
+  expect tab.count(css(".tasting .seed")) == 9 and tab.count(css(".tasting .seeds i")) == 9
+  starch_bar = tab.attribute(css(".tasting .track:nth-of-type(3) i"), "style") else ""
+  expect starch_bar.contains("30%")
   expect tab.texts(css(".verdicts b"))[0] == "Mina"
   expect tab.texts(css(".verdicts .stars"))[..2] == ["★★★☆☆", "★☆☆☆☆"]
   expect not tab.is_visible(name_field)
