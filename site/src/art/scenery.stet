@@ -25,8 +25,8 @@ view Countryside() {
   }
   <path d="M0 130 Q90 60 190 100 T400 96 T640 110 T850 84 T1000 110 V240 H0Z" fill="#8fbfae"/>
   <path d="M0 160 Q130 118 270 150 T540 146 T790 152 T1002 138 V240 H0Z" fill="#6fa878"/>
-  for x in [222, 408, 596, 782, 975] {
-    <g transform="translate({x} 186)" fill="none" stroke-linecap="round">
+  for x in [120, 142, 330, 352, 505, 700, 724, 880] {
+    <g transform="translate({x} 176) scale(0.6)" opacity="0.6" fill="none" stroke-linecap="round">
       <path d="M0 0 Q7 -24 3 -46" stroke="#76694a" stroke-width="3"/>
       <path
         d="M3 -46 q-12 -8 -22 4 M3 -46 q12 -8 22 4 M3 -46 q-6 -13 -16 -10 M3 -46 q6 -13 16 -10 M3 -46 q-10 2 -12 13 M3 -46 q10 2 12 13"
