@@ -4,20 +4,20 @@
   min-height: calc(100dvh - var(--bar-height));
 }
 
-.outdoors { grid-area: outdoors; position: relative; display: flex; flex-direction: column }
+.outdoors { grid-area: outdoors; position: relative; display: flex; flex-direction: column; overflow: clip }
 aside { grid-area: panel; background: var(--paper) }
 #panel-top { display: none }
 
 .raining::after {
   content: "";
   position: absolute;
-  inset: 0;
+  inset: -480px -120px 0 0;
   background: url(./art/rain.svg) #3a5a7814;
   pointer-events: none;
   animation: rain 1.4s linear infinite;
 }
 
-@keyframes rain { to { background-position: -120px 480px } }
+@keyframes rain { to { translate: -120px 480px } }
 
 @media (width < 1000px) {
   .play { grid-template: "advice" "outdoors" "panel" 1fr / minmax(0, 1fr) }
