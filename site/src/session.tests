@@ -54,6 +54,15 @@ test "a saved game that breaks the rules gives way to a new one" {
   expect tab.is_visible("Your saved game couldn't be read, so this is a new one.")
 }
 
+test "a saved game can't show a seedless wild ancestor" {
+  tab = open_after([:end_month])
+  text = tab.stored(:local, "game") else panic("the game was saved")
+  tab.store(:local, "game", text.replace(`["honey","nectar"]`, `["honey","nectar","moss"]`))
+  tab.reload()
+  expect tab.texts(css("#bed-1 .bead")) == ["H", "N"]
+  expect tab.is_visible("Your saved game couldn't be read, so this is a new one.")
+}
+
 test "a question left open doesn't dig up what another tab has planted since" {
   first = open_after([:plant_shoot(1, 4)])
   second = open_tab("/")

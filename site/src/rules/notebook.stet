@@ -40,6 +40,10 @@ pub fn Variety.known_flavor(self) -> Flavor {
 
 pub type Notebook { pub readonly varieties: List<Variety> }
   claim @varieties.size >= ancestors.size
+  // The wild ancestors come first, with the sets that they've always had.
+  claim every id, wild in ancestors {
+    @varieties[id].genome == wild.genome and @varieties[id].parents is none
+  }
   // Every variety but the wild ones has exactly half the sets of each of its two parents.
   claim every id, variety in @varieties {
     if variety.parents is some(parents) {

@@ -43,6 +43,13 @@ pub proof fn a_seedling_is_planted_as_it_is(before: Game, id: VarietyId, to: Bed
   }
 }
 
+// Every wild variety is seedy, so a seedless one has to be bred.
+pub proof fn a_wild_banana_has_seeds(game: Game) {
+  claim every variety in game.notebook.varieties {
+    if variety.parents is none { variety.fruit().seeds > 0 }
+  }
+}
+
 // A variety with seedless fruit is nobody's parent.
 pub proof fn a_seedless_variety_ends_its_line(game: Game) {
   claim every variety in game.notebook.varieties {

@@ -1,0 +1,29 @@
+// A saved game is tested against the claims on Game and Notebook as it's read.
+import json
+
+import ./game { Game }
+import ./gardener { Foresight, play_until }
+
+// It's April. Big Mike, variety 4, is in two beds, and its siblings 5 and 6 are in the tray.
+const first_release: Str = embed "samples/first_release.json"
+
+fn loads_with(written: Str, edited: Str) -> Bool {
+  expect first_release.contains(written)
+  json.try_decode<Game>(first_release.replace(written, edited)) is not none
+}
+
+test "a game that the first release saved still loads" {
+  game = json.decode<Game>(first_release)
+  expect game.month == 4 and game.coins == 60 and game.tray == [5, 6]
+  expect game.genome_in(5) == some([:nectar, :flour, :clay])
+}
+
+test "a game that was really played reads back as it was" {
+  game = play_until(3, each(Foresight.all), each(2, 11, 31))
+  expect json.decode<Game>(json.encode(game)) == game
+}
+
+test "a wild ancestor can't be given other sets" {
+  sets = each(`["stone","moss","moss"]`, `["stone","clay"]`, `["stone","moss","yam","yam"]`)
+  expect not loads_with(`["stone","moss"]`, sets)
+}
