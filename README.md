@@ -20,7 +20,7 @@ It's written in Stet, whose pages are experimental. It has been tried only in Ch
 ## The rules that it keeps
 
 These are **proved** for every game, for calls that return without a panic. Most of the claims are
-in [promises.stet](site/src/rules/promises.stet).
+in [promises/](site/src/rules/promises).
 
 - A seedling has exactly half of each parent's sets and no others, and keeps them when it's planted.
 - Two grown plants with water can always make the month's cross, unless one has three sets, and then
