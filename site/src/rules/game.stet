@@ -182,6 +182,12 @@ spec fn Game.can_breed(self, bed: BedId) -> Bool {
 fn Game.cross(edit self, mother: BedId, father: BedId) {
   claim succeeds
     == old (@can_breed(mother) and @can_breed(father) and mother != father and not @has_crossed)
+  claim if fails { identical(self, old self) }
+  claim if succeeds {
+    identical(self, Game { ..old self, notebook: @notebook, tray: @tray, has_crossed: true })
+      and @notebook.adds_only(@tray, old @notebook)
+  }
+
   claim if succeeds {
     @tray.size == seedlings_a_cross
       and old @genome_in(mother) is some(hers)
@@ -197,7 +203,7 @@ fn Game.cross(edit self, mother: BedId, father: BedId) {
   var dice = random.stream(@seed, last_month + @month)
   @tray.clear()
   for sown in 0..seedlings_a_cross {
-    invariant @tray.size == sown and @notebook.keeps_genes_of(old @notebook)
+    invariant @tray.size == sown and @notebook.adds_only(@tray, old @notebook)
 
     name = made_up_name(@notebook.varieties.size + @seed)
     id = @notebook.add_seedling(parents, dice.below(die_sides), dice.below(die_sides), name)

@@ -69,6 +69,17 @@ pub spec fn Notebook.keeps_genes_of(self, earlier: Notebook) -> Bool {
     and every id, variety in earlier.varieties { @varieties[id].genome == variety.genome }
 }
 
+// The earlier entries are as they were, and these follow them, neither planted nor tasted.
+pub spec fn Notebook.adds_only(self, ids: [VarietyId], earlier: Notebook) -> Bool {
+  @varieties.size == earlier.varieties.size + ids.size
+    and every id, variety in earlier.varieties { @varieties[id] == variety }
+    and every i, id in ids {
+      id == earlier.varieties.size + i
+        and not @varieties[id].was_planted
+        and not @varieties[id].is_tasted
+    }
+}
+
 pub fn Notebook.add_seedling(
   edit self,
   parents: Parents,
@@ -78,8 +89,7 @@ pub fn Notebook.add_seedling(
 ) -> VarietyId {
   require parents.mother < @varieties.size and is_fertile(@varieties[parents.mother].genome)
   require parents.father < @varieties.size and is_fertile(@varieties[parents.father].genome)
-  claim @keeps_genes_of(old self)
-  claim result == old @varieties.size and @varieties.size == result + 1
+  claim @adds_only([result], old self)
   claim @varieties[result].parents == parents
   claim is_child_of(
     @varieties[result].genome,
