@@ -2,6 +2,7 @@
 import ../game { Game }
 import ../genetics { is_child_of }
 import ../moves { BedId }
+import ./permission { is_thriving }
 import ./trial { after }
 
 // A cross fills the tray with three seedlings, each with half the sets of each chosen plant.
@@ -14,10 +15,6 @@ pub proof fn a_seedling_has_half_of_each_parent(before: Game, mother: BedId, fat
         is_child_of(game.variety(id).genome, mothers_sets, fathers_sets)
       }
   }
-}
-
-fn is_thriving(game: Game, bed: BedId) -> Bool {
-  game.plant_in(bed) is some(plant) and plant.stage.is_grown and plant.water > 0
 }
 
 // Two grown plants with water can always make the month's cross, unless one has three sets.

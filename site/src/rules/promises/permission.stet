@@ -1,0 +1,56 @@
+// When a move is allowed. Most of the other promises would hold of a game that refused every move.
+import ../customers { Customer }
+import ../game { Game }
+import ../moves { BedId, Move }
+import ./trial { after }
+
+pub spec fn is_thriving(game: Game, bed: BedId) -> Bool {
+  game.beds[bed] is :planted(plant)
+    and plant.stage is :flowering | :ripe | :resting
+    and plant.water > 0
+}
+
+spec fn can_be_a_parent(game: Game, bed: BedId) -> Bool {
+  is_thriving(game, bed) and game.genome_in(bed)?.size != 3
+}
+
+spec fn is_ripe(game: Game, bed: BedId, is_tasted: Bool) -> Bool {
+  game.beds[bed] is :planted(plant)
+    and plant.stage == :ripe
+    and game.variety(plant.variety).is_tasted == is_tasted
+}
+
+spec fn is_waiting(game: Game, customer: Customer) -> Bool {
+  game.customers().has(customer)
+    and every sale in game.sales { sale.month != game.month or sale.customer != customer }
+}
+
+spec fn is_allowed(game: Game, move: Move) -> Bool {
+  match move {
+    :water(bed) => game.beds[bed] is :planted(plant) and plant.water < 2 and game.cans > 0
+    :taste(bed) => is_ripe(game, bed, is_tasted: false)
+    :sell(bed, customer) => is_ripe(game, bed, is_tasted: true) and is_waiting(game, customer)
+    :cross(mother, father) => can_be_a_parent(game, mother)
+      and can_be_a_parent(game, father)
+      and mother != father
+      and not game.has_crossed
+    :plant_seedling(id, to) => game.tray.has(id) and game.beds[to] == :empty
+    :plant_shoot(from, to) => is_thriving(game, from)
+      and game.plant_in(from)?.has_given_shoot == false
+      and game.beds[to] == :empty
+    :buy_ancestor(id, to) => id < 4 and game.coins >= 250 and game.beds[to] == :empty
+    :dig_up(bed) => game.beds[bed] is :planted(_)
+    :clear(bed) => game.beds[bed] == :overgrown and game.coins >= 80
+    :rename(id, _) => id < game.notebook.varieties.size
+    :end_month => true
+  }
+}
+
+pub proof fn a_move_is_accepted_just_when_it_is_allowed(game: Game, move: Move) {
+  claim (after(game, move) is not none) == (not game.is_over and is_allowed(game, move))
+}
+
+// The page enables its buttons by `Game.refusal`.
+pub proof fn a_refusal_is_foreseen(game: Game, move: Move) {
+  claim (game.refusal(move) is none) == (after(game, move) is not none)
+}
