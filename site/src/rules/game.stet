@@ -37,10 +37,17 @@ pub type Game {
 }
   claim @coins >= 0
   claim @beds.size == bed_count
-  claim every id in @tray { id < @notebook.varieties.size }
   claim every sale in @sales { sale.variety < @notebook.varieties.size }
+  // The tray has only the latest seedlings, once each, and none of them is also in a bed.
+  claim every id in @tray {
+    @notebook.varieties.size - seedlings_a_cross <= id < @notebook.varieties.size
+      and not @notebook.varieties[id].was_planted
+  }
+  claim every i in 1..@tray.size { @tray[i - 1] < @tray[i] }
   claim every bed in @beds {
-    if bed is :planted(plant) { plant.variety < @notebook.varieties.size }
+    if bed is :planted(plant) {
+      plant.variety < @notebook.varieties.size and @notebook.varieties[plant.variety].was_planted
+    }
   }
 
 pub Game is Json
@@ -80,6 +87,8 @@ pub fn Game.empty_bed(self) -> BedId? { every_bed.first_where(bed => @beds[bed] 
 
 // The seedlings of the latest cross, including any that have left the tray.
 pub fn Game.latest_seedlings(self) -> List<VarietyId> {
+  claim every id in @tray { result.has(id) }
+
   count = @notebook.varieties.size
   if count == ancestors.size { return [] }
   List.filled_by(seedlings_a_cross, i => count - seedlings_a_cross + i)

@@ -42,7 +42,9 @@ pub type Notebook { pub readonly varieties: List<Variety> }
   claim @varieties.size >= ancestors.size
   // The wild ancestors come first, with the sets that they've always had.
   claim every id, wild in ancestors {
-    @varieties[id].genome == wild.genome and @varieties[id].parents is none
+    @varieties[id].genome == wild.genome
+      and @varieties[id].parents is none
+      and @varieties[id].was_planted
   }
   // Every variety but the wild ones has exactly half the sets of each of its two parents.
   claim every id, variety in @varieties {

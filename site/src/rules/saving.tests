@@ -27,3 +27,13 @@ test "a wild ancestor can't be given other sets" {
   sets = each(`["stone","moss","moss"]`, `["stone","clay"]`, `["stone","moss","yam","yam"]`)
   expect not loads_with(`["stone","moss"]`, sets)
 }
+
+test "a seedling can't be put back in the tray, or be there twice" {
+  expect loads_with(`"tray":[5,6]`, `"tray":[6]`)
+  expect not loads_with(`"tray":[5,6]`, each(`"tray":[4,5,6]`, `"tray":[0]`, `"tray":[5,5]`))
+}
+
+test "a seedling can't be in a bed while it's still in the tray" {
+  expect loads_with(`{"variety":3,`, `{"variety":4,`)
+  expect not loads_with(`{"variety":3,`, `{"variety":5,`)
+}

@@ -8,3 +8,9 @@ pub fn after(before: Game, move: Move) -> Game? {
   game.play(move) catch _ { return none }
   game
 }
+
+// Returns the game that a run of moves leads to. Those that are refused are passed over.
+pub spec fn after_all(before: Game, moves: [Move]) -> Game {
+  move = moves.first() else return before
+  after_all(after(before, move) else before, moves[1..])
+}
