@@ -130,3 +130,7 @@ test "no run of moves makes the game panic" (seed: u32, moves: List<Move>) {
     if game.refusal(move) is none { game.play(move) }
   }
 }
+
+test "a game may be set in any of the valleys" {
+  expect List.filled_by(8, seed => Game(u32(seed)).valley()) == Valley.all
+}
