@@ -1,8 +1,11 @@
 // What a sale pays.
-import ../customers { Customer }
+import ../customers { Customer, better_fruit_never_earns_less }
 import ../fruit { Fruit, fruit_of }
-import ../game { Game }
+import ../game { Game, Sale }
+import ../genetics { Genome }
+import ../market { best_offer, offer_for }
 import ../moves { BedId }
+import ../plant { Plant }
 import ./trial { after }
 
 fn harvest(game: Game, bed: BedId) -> (Fruit, Int)? {
@@ -11,6 +14,45 @@ fn harvest(game: Game, bed: BedId) -> (Fruit, Int)? {
 
 fn earnings(game: Game, bed: BedId, customer: Customer) -> Int? {
   (try after(game, :sell(bed, customer))).coins - game.coins
+}
+
+// A sale pays the customer's price for that bunch, and is written in the accounts for as much.
+pub proof fn a_sale_pays_the_customers_price(
+  before: Game,
+  bed: BedId,
+  plant: Plant,
+  customer: Customer,
+) {
+  require before.plant_in(bed) == plant
+
+  spec coins = customer.price(fruit_of(before.variety(plant.variety).genome), plant.hands())
+  claim if after(before, :sell(bed, customer)) is some(game) {
+    game.coins == before.coins + coins
+      and game.sales
+        == before.sales + [Sale { month: before.month, customer, variety: plant.variety, coins }]
+  }
+}
+
+// There's an offer just when the sale would be accepted, and it's for what the sale would pay.
+pub proof fn an_offer_is_honored(game: Game, bed: BedId, customer: Customer) {
+  claim offer_for(game, bed, customer)?.coins == earnings(game, bed, customer)
+  claim if offer_for(game, bed, customer) is some(offer) {
+    offer.bed == bed
+      and game.variety_in(bed) is some(variety)
+      and offer.name == variety.name
+      and offer.stars == customer.stars(fruit_of(variety.genome))
+  }
+}
+
+// The offer at the stall is honored too, and no other bunch would get more from that customer.
+pub proof fn no_bunch_beats_the_best_offer(game: Game, bed: BedId, customer: Customer) {
+  claim if best_offer(game, customer) is some(best) {
+    offer_for(game, best.bed, customer) == best
+      and earnings(game, best.bed, customer) == best.coins
+      and (earnings(game, bed, customer) else 0) <= best.coins
+  } else {
+    earnings(game, bed, customer) is none
+  }
 }
 
 // A customer pays the same for any two bunches of one size that have the same sweetness, starch
@@ -26,5 +68,51 @@ pub proof fn pedigree_earns_nothing(
   claim if earnings(one, one_bed, customer) is some(paid)
       and earnings(other, other_bed, customer) is some(other_paid) {
     paid == other_paid and paid > 0
+  }
+}
+
+// Nor can pedigree get in through the fruit, which is the same whichever parent gave which set.
+pub proof fn the_order_of_sets_is_not_tasted(one: Genome, other: Genome) {
+  require is_permutation(one, other)
+  claim fruit_of(one) == fruit_of(other)
+}
+
+// A bunch that has no more seeds, is no further from the wish and is no smaller never earns less.
+pub proof fn a_better_bunch_never_earns_less(
+  one: Game,
+  better_bed: BedId,
+  other: Game,
+  worse_bed: BedId,
+  customer: Customer,
+) {
+  require harvest(one, better_bed) is some((better, more_hands))
+    and harvest(other, worse_bed) is some((worse, fewer_hands))
+    and better.seeds <= worse.seeds
+    and miss(better, customer) <= miss(worse, customer)
+    and more_hands >= fewer_hands
+  claim if earnings(one, better_bed, customer) is some(more)
+      and earnings(other, worse_bed, customer) is some(less) {
+    more >= less
+  }
+
+  if harvest(one, better_bed) is some((better, more_hands))
+      and harvest(other, worse_bed) is some((worse, fewer_hands)) {
+    better_fruit_never_earns_less(customer, better, worse)
+    prove customer.price(better, more_hands) >= customer.price(worse, fewer_hands)
+  }
+}
+
+spec fn miss(fruit: Fruit, customer: Customer) -> Int {
+  (fruit.flavor.sweetness - customer.sweetness).abs()
+    + (fruit.flavor.starch - customer.starch).abs()
+}
+
+// The price isn't flat. A hand earns 1 to 10 coins, at most 4 if it has seeds, and all 10
+// just when it's seedless and within a point of the wish.
+pub proof fn sweetness_starch_and_seeds_all_count(game: Game, bed: BedId, customer: Customer) {
+  claim if earnings(game, bed, customer) is some(paid)
+      and harvest(game, bed) is some((fruit, hands)) {
+    hands <= paid <= hands * (if fruit.seeds == 0 { 10 } else { 4 })
+      and (paid == hands * 10) == (fruit.seeds == 0 and miss(fruit, customer) <= 1)
   }
 }

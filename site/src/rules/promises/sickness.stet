@@ -3,6 +3,7 @@ import ../blight { Valley, blights_in }
 import ../game { Game }
 import ../genetics { ChromosomeSet, Genome }
 import ../moves { BedId, Move }
+import ../plant { Plant }
 import ./trial { after }
 
 spec fn is_exposed(sets: Genome, valley: Valley, month: Int) -> Bool {
@@ -51,4 +52,9 @@ pub proof fn nothing_cures_blight(before: Game, move: Move, bed: BedId) {
       and game.plant_in(bed) is some(now) {
     now.damage >= was.damage
   }
+}
+
+// Each step of blight shrinks a bunch, and nothing else about a plant affects its size.
+pub proof fn only_blight_shrinks_a_bunch(one: Plant, other: Plant) {
+  claim (one.hands() < other.hands()) == (one.damage > other.damage)
 }
