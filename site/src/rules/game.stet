@@ -5,7 +5,8 @@ import random
 import ./blight { Valley }
 import ./calendar { Month, last_month, weather_in }
 import ./customers { Customer, draw_customers }
-import ./genetics { Genome, die_sides, is_child_of, is_fertile }
+import ./dice { after_throws }
+import ./genetics { Genome, die_sides, is_fertile }
 import ./moves { BedId, Move, Refusal, bed_count, every_bed }
 import ./names { Name, made_up_name }
 import ./notebook { Notebook, Parents, Variety, VarietyId, ancestors }
@@ -98,6 +99,9 @@ pub fn Game.customers(self) -> List<Customer> {
   var chance = random.stream(@seed, @month)
   draw_customers(edit chance)
 }
+
+// The dice for this month's cross. The streams up to `last_month` are the customers'.
+pub fn Game.dice(self) -> random.Rng { random.stream(@seed, last_month + @month) }
 
 // Each customer buys one bunch a month at most.
 pub fn Game.sale_to(self, customer: Customer) -> Sale? {
@@ -199,20 +203,25 @@ fn Game.cross(edit self, mother: BedId, father: BedId) {
 
   claim if succeeds {
     @tray.size == seedlings_a_cross
-      and old @genome_in(mother) is some(hers)
-      and old @genome_in(father) is some(his)
-      and every id in @tray { is_child_of(@variety(id).genome, hers, his) }
+      and old @plant_in(mother) is some(hers)
+      and old @plant_in(father) is some(his)
+      and @notebook.was_sown(
+        @tray,
+        Parents { mother: hers.variety, father: his.variety },
+        old @dice(),
+      )
   }
 
   parents = Parents { mother: @parent_in(mother), father: @parent_in(father) }
   if @has_crossed { fail Refusal.crossed }
   if mother == father { fail Refusal.same_plant }
 
-  // The streams up to `last_month` are the customers'.
-  var dice = random.stream(@seed, last_month + @month)
+  var dice = @dice()
   @tray.clear()
   for sown in 0..seedlings_a_cross {
     invariant @tray.size == sown and @notebook.adds_only(@tray, old @notebook)
+    invariant dice == after_throws(old @dice(), 2 * sown)
+    invariant @notebook.was_sown(@tray, parents, old @dice())
 
     name = made_up_name(@notebook.varieties.size + @seed)
     id = @notebook.add_seedling(parents, dice.below(die_sides), dice.below(die_sides), name)

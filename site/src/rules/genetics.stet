@@ -78,6 +78,9 @@ pub fn cross(mother: Genome, father: Genome, egg: Throw, pollen: Throw) -> Genom
 
 // Returns the seedling for each pair of throws, so all the entries are equally likely.
 pub fn possible_children(mother: Genome, father: Genome) -> List<Genome> {
+  claim result.size == if mother.size == 3 or father.size == 3 { 0 } else { die_sides * die_sides }
+  claim every i, child in result { cross(mother, father, i / die_sides, i % die_sides) == child }
+
   var children = List<Genome>()
   for egg in 0..die_sides {
     for pollen in 0..die_sides {

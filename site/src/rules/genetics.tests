@@ -26,6 +26,13 @@ test "the twelve seedlings of two sets and four are equally likely" {
   for child in children { expect children.count(other => other == child) == 3 }
 }
 
+test "a mother's halves are as evenly spread as a father's" {
+  (mother, father, kinds): (Genome, Genome, Int) =
+    each((two, [:stone, :moss], 4), (four, two, 12), (four, [:toffee, :plum, :lime, :reed], 36))
+  children = possible_children(mother, father)
+  for child in children { expect children.count(other => other == child) * kinds == 36 }
+}
+
 test "a child can't have a stranger's set, one set twice, or too much of a parent" {
   expect is_child_of([:honey, :flour, :yam], two, four)
   expect not is_child_of([:honey, :flour, :lime], two, four)

@@ -1,7 +1,9 @@
 // The notebook lists every variety there has been. It's the only place where genes are kept, and
 // the only way to add to it is by a cross.
 import json { Json }
+import random { Rng }
 
+import ./dice { nth_throw }
 import ./fruit { Flavor, Fruit, fruit_of, guess_flavor }
 import ./genetics { ChromosomeSet, Genome, Throw, cross, is_child_of, is_fertile }
 import ./names { Name }
@@ -82,6 +84,25 @@ pub spec fn Notebook.adds_only(self, ids: [VarietyId], earlier: Notebook) -> Boo
     }
 }
 
+pub spec fn Notebook.was_bred(
+  self,
+  id: VarietyId,
+  parents: Parents,
+  egg: Throw,
+  pollen: Throw,
+) -> Bool {
+  @varieties[id].parents == parents
+    and cross(@varieties[parents.mother].genome, @varieties[parents.father].genome, egg, pollen)
+      == @varieties[id].genome
+}
+
+// Each of these seedlings in turn was bred from the parents, by the next two throws of the dice.
+pub spec fn Notebook.was_sown(self, ids: [VarietyId], parents: Parents, dice: Rng) -> Bool {
+  every i, id in ids {
+    @was_bred(id, parents, nth_throw(dice, 2 * i), nth_throw(dice, 2 * i + 1))
+  }
+}
+
 pub fn Notebook.add_seedling(
   edit self,
   parents: Parents,
@@ -92,7 +113,7 @@ pub fn Notebook.add_seedling(
   require parents.mother < @varieties.size and is_fertile(@varieties[parents.mother].genome)
   require parents.father < @varieties.size and is_fertile(@varieties[parents.father].genome)
   claim @adds_only([result], old self)
-  claim @varieties[result].parents == parents
+  claim @was_bred(result, parents, egg, pollen)
   claim is_child_of(
     @varieties[result].genome,
     @varieties[parents.mother].genome,

@@ -17,6 +17,18 @@ pub proof fn a_seedling_has_half_of_each_parent(before: Game, mother: BedId, fat
   }
 }
 
+// The notebook names the chosen plants as its parents, and it has yet to be planted or tasted.
+pub proof fn a_seedling_is_written_down_truly(before: Game, mother: BedId, father: BedId) {
+  claim if after(before, :cross(mother, father)) is some(game) {
+    every id in game.tray {
+      game.variety(id).parents?.mother == before.plant_in(mother)?.variety
+        and game.variety(id).parents?.father == before.plant_in(father)?.variety
+        and not game.variety(id).was_planted
+        and not game.variety(id).is_tasted
+    }
+  }
+}
+
 // Two grown plants with water can always make the month's cross, unless one has three sets.
 pub proof fn only_three_sets_stop_a_cross(game: Game, mother: BedId, father: BedId) {
   require not game.is_over and not game.has_crossed and mother != father
