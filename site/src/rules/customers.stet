@@ -2,7 +2,7 @@
 // nothing of the plant that bore it.
 import random
 
-import ./fruit { Flavor, Fruit, Level }
+import ./fruit { Flavor, Fruit, Hands, Level }
 
 pub table Customer | label: Str | role: Str      | craving: Str              | sweetness: Level | starch: Level {
   mina             | "Mina"     | "schoolgirl"   | "Sweet and sticky!"       | 8                | 3
@@ -49,7 +49,9 @@ pub fn Customer.stars(self, fruit: Fruit) -> Stars {
   max(1, stars_for_flavor(fruit.flavor.distance_to(@wish())) - stars_lost_to(fruit.seeds))
 }
 
-pub fn Customer.price(self, fruit: Fruit, hands: Int) -> Int { hands * coins_a_hand(@stars(fruit)) }
+pub fn Customer.price(self, fruit: Fruit, hands: Hands) -> Int {
+  hands * coins_a_hand(@stars(fruit))
+}
 
 // The two customers whose wishes are nearest to a flavor.
 pub fn keenest_on(flavor: Flavor) -> List<Customer> {

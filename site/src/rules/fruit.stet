@@ -9,6 +9,9 @@ pub data Flavor { sweetness: Level, starch: Level }
 // This is all that a customer can know about a banana. `seeds` counts those in one fruit.
 pub data Fruit { flavor: Flavor, seeds: Size }
 
+// A bunch's size is counted in hands.
+pub type Hands = Int where 1 <= it <= 6
+
 pub fn Flavor.distance_to(self, other: Flavor) -> Int {
   (@sweetness - other.sweetness).abs() + (@starch - other.starch).abs()
 }

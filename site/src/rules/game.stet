@@ -16,6 +16,7 @@ pub const cans_a_month = 3
 pub const seedlings_a_cross = 3
 pub const clearing_cost = 80
 pub const forager_fee = 250
+const top_price = 60  // That's for six hands with five stars.
 
 pub type Bed = overgrown | empty | planted(Plant)
 pub type Cans = Int where 0 <= it <= cans_a_month
@@ -36,9 +37,12 @@ pub type Game {
   pub readonly has_crossed: Bool = false,
   pub readonly sales: List<Sale> = [],
 }
-  claim @coins >= 0
   claim @beds.size == bed_count
-  claim every sale in @sales { sale.variety < @notebook.varieties.size }
+  // Not even a saved game has more coins than its sales could have earned, so no total overflows.
+  claim 0 <= @coins <= top_price * @sales.size
+  claim every sale in @sales {
+    sale.variety < @notebook.varieties.size and 1 <= sale.coins <= top_price
+  }
   // The tray has only the latest seedlings, once each, and none of them is also in a bed.
   claim every id in @tray {
     @notebook.varieties.size - seedlings_a_cross <= id < @notebook.varieties.size
@@ -111,6 +115,7 @@ pub fn Game.sale_to(self, customer: Customer) -> Sale? {
 pub fn Game.play(edit self, move: Move) fails Refusal {
   claim if fails { identical(self, old self) }
   claim @notebook.keeps_genes_of(old @notebook)
+  claim never panics
 
   if @is_over { fail Refusal.game_over }
   match move {

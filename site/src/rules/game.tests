@@ -2,6 +2,11 @@ fn Game.skip_to(edit self, month: Month) {
   while @month < month { @play(:end_month) }
 }
 
+fn Game.earn(edit self, coins: Size) {
+  @sales += List.filled(coins, Sale { month: @month, customer: :mina, variety: 0, coins: 1 })
+  @coins += coins
+}
+
 fn Game.damages(self) -> List<Int> {
   List.filled_by(bed_count, bed => @plant_in(bed)).filter_map(plant => plant?.damage)
 }
@@ -35,9 +40,9 @@ test "digging empties a bed, but clearing one costs money" {
   game.play(:dig_up(0))
   expect game.beds[0] == :empty
   expect game.refusal(:dig_up(6)) == :no_plant
-  game.coins = 79
+  game.earn(79)
   expect game.refusal(:clear(6)) == :too_few_coins
-  game.coins = 80
+  game.earn(1)
   expect game.refusal(:clear(1)) == :not_overgrown
   game.play(:clear(6))
   expect game.beds[6] == :empty and game.coins == 0
@@ -117,7 +122,7 @@ test "the forager sells only wild ancestors" {
   var game = Game(0)
   game.play(:cross(0, 1))
   expect game.refusal(:buy_ancestor(1, 4)) == :too_few_coins
-  game.coins = 260
+  game.earn(260)
   expect game.refusal(:buy_ancestor(4, 4)) == :no_such_variety
   expect game.refusal(:buy_ancestor(1, 6)) == :no_room
   game.play(:buy_ancestor(1, 4))

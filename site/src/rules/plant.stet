@@ -1,5 +1,6 @@
 // One plant in a bed: how it grows, dries out and suffers from blight.
 import ./calendar { Weather }
+import ./fruit { Hands }
 
 // A ripe bunch hangs until it's cut, and the plant then rests before it flowers again.
 pub table Stage | label: Str  | months_to_fruit: Int | is_grown: Bool {
@@ -34,11 +35,7 @@ pub data Plant {
 pub fn Plant.is_thirsty(self) -> Bool { @water == 0 }
 
 // How many hands of bananas its bunch has.
-pub fn Plant.hands(self) -> Int {
-  claim 1 <= result <= 6
-
-  [6, 4, 2, 1][@damage]
-}
+pub fn Plant.hands(self) -> Hands { [6, 4, 2, 1][@damage] }
 
 // A shoot takes its parent's blight with it, so replanting is no cure.
 pub fn Plant.side_shoot(self) -> Plant {

@@ -37,3 +37,9 @@ test "a seedling can't be in a bed while it's still in the tray" {
   expect loads_with(`{"variety":3,`, `{"variety":4,`)
   expect not loads_with(`{"variety":3,`, `{"variety":5,`)
 }
+
+test "there can't be more coins than the sales could have earned" {
+  coins = each(61, Int.max_value(), -1)
+  expect not loads_with(`"coins":60,"cans"`, "\"coins\":{coins},\"cans\"")
+  expect not loads_with(`"variety":4,"coins":60`, "\"variety\":4,\"coins\":{coins}")
+}

@@ -1,6 +1,6 @@
 // What a sale pays.
 import ../customers { Customer, better_fruit_never_earns_less }
-import ../fruit { Fruit, fruit_of }
+import ../fruit { Fruit, Hands, fruit_of }
 import ../game { Game, Sale }
 import ../genetics { Genome }
 import ../market { best_offer, offer_for }
@@ -8,7 +8,7 @@ import ../moves { BedId }
 import ../plant { Plant }
 import ./trial { after }
 
-fn harvest(game: Game, bed: BedId) -> (Fruit, Int)? {
+fn harvest(game: Game, bed: BedId) -> (Fruit, Hands)? {
   (fruit_of(try game.genome_in(bed)), (try game.plant_in(bed)).hands())
 }
 
