@@ -1,6 +1,8 @@
+import json
 import test_tabs { css, open_tab }
 
 import ./helpers { open_after }
+import ./rules/game { Game }
 
 with test_tabs
 
@@ -22,6 +24,39 @@ test "Undo takes back moves one at a time, but not into last month" {
   expect tab.count(css("#bed-1 .drop.full")) == 2 and tab.count(css("#bed-2 .drop.full")) == 1
   tab.click("Next month")
   expect tab.is_disabled("Undo")
+}
+
+test "Undo goes back through several moves, and a refused one isn't among them" {
+  tab = open_after([])
+  before = tab.texts(css(".outdoors"))
+  for target in ["Water bed 1", "Side shoot", "Water bed 1", "Water bed 2"] { tab.click(target) }
+  for _ in 0..3 { tab.press("u") }
+  expect tab.is_disabled("Undo")
+  tab.reload()
+  expect tab.texts(css(".outdoors")) == before
+}
+
+test "Undo can't reach back past a tasting, a cross or a reload" {
+  tab = open_after([])
+  for target in ["Water bed 1", "Taste bed 1", "Back to the garden"] { tab.click(target) }
+  expect tab.is_disabled("Undo")
+  for target in ["Water bed 2", "Cross", "Pollinate", "Back to the garden"] { tab.click(target) }
+  expect tab.is_disabled("Undo")
+  tab.click("Water bed 3")
+  expect not tab.is_disabled("Undo")
+  tab.reload()
+  expect tab.is_disabled("Undo")
+}
+
+test "each new game has luck of its own" {
+  tab = open_after([])
+  var seeds = Set<u32>()
+  for _ in 0..3 {
+    for target in ["New game", "Start over"] { tab.click(target) }
+    seeds.add(json.decode<Game>(tab.stored(:local, "game") else panic("the game was saved")).seed)
+  }
+
+  expect seeds.size == 3
 }
 
 test "two tabs share one game, and neither can undo the other's move" {
