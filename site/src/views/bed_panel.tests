@@ -1,6 +1,6 @@
 import test_tabs { css }
 
-import ../helpers { open_after, open_game, select_bed }
+import ../helpers { first_harvest, open_after, open_game, select_bed }
 import ../rules/game { Game }
 import ../rules/gardener { play_until }
 import ../rules/moves { Move }
@@ -70,4 +70,19 @@ test "clearing opens just the chosen bed, for 80 coins" {
   select_bed(tab, 8)
   tab.click("Clear it for 80 coins")
   expect tab.texts(css(".savings b, #bed-7 b, #bed-8 b")) == ["16", "Overgrown", "Empty bed"]
+}
+
+test "a seedling is offered by its guessed flavor, and not by the real one" {
+  // Silk Tusk, the first of these, turns out to have sweetness 3.
+  tab = open_after([:cross(0, 1)])
+  select_bed(tab, 5)
+  expect tab.texts(css(".move small"))[..3]
+    == ["About sweet 4, starch 7", "About sweet 5, starch 8", "About sweet 6, starch 6"]
+}
+
+test "digging up the last of a seedless variety warns that it ends there" {
+  tab = open_after(first_harvest)
+  select_bed(tab, 5)
+  tab.click("Dig up")
+  expect tab.is_visible("It has no seeds, so this variety ends here.")
 }

@@ -51,3 +51,23 @@ test "a seedless plant can't be either parent" {
   select_bed(tab, 5)
   expect tab.is_disabled("Cross") and tab.is_visible("Three sets can't be halved.")
 }
+
+test "the forecast says whether there will be seeds, and marks each likely flavor" {
+  tab = open_after([])
+  tab.click("Cross")
+  expect tab.has_text(css(".sum"), "Seedless, and the end of its line.")
+  tab.click(css("#partner-3"))
+  expect tab.has_text(css(".sum"), "Seedy, but it can be a parent.")
+
+  // Honey or Nectar, with Stone or Moss, averages 5 and 6, 6 and 3, 5 and 7, or 6 and 4.
+  for (x, y) in [(174, 78), (202, 129), (174, 61), (202, 112)] {
+    expect tab.count(css("dialog .mark[cx='{x}'][cy='{y}']")) == 1
+  }
+}
+
+test "the forecast gives nothing away about a blight that hasn't come" {
+  (months, odds) = each((8, 0), (9, 1), (17, 1))
+  tab = open_after(List.filled(months, Move.end_month))
+  tab.click("Cross")
+  expect tab.count(css(".odds b")) == odds
+}

@@ -1,6 +1,8 @@
+import json
 import test_tabs { css }
 
 import ../helpers { open_after, open_game }
+import ../rules/game { Game }
 import ../rules/gardener { play_until }
 import ../rules/moves { Move }
 
@@ -31,7 +33,17 @@ test "a good game buys the land, and another can begin" with test_tabs {
   tab = open_game(play_until(1, :expects_both_blights, 30))
   tab.click("Count the coins")
   expect tab.is_visible("The land is yours")
+  expect tab.has_text(css(".story"), "and will never have a seedling of its own.")
   tab.click("Play again")
   expect tab.texts(css(".date, .savings b")) == ["January, month 1 of 30", "0"]
   expect tab.count(css("dialog")) == 0
+}
+
+test "the crowd cheers for 1,500 coins, and not for 1,499" with test_tabs {
+  (coins, verdict, crowds) = each((1500, "with 0 to spare.", 1), (1499, "and fell 1 short.", 0))
+  game = play_until(1, :expects_both_blights, 30)
+  saved = json.encode(game).replace("\"coins\":{game.coins},", "\"coins\":{coins},")
+  tab = open_game(json.decode<Game>(saved))
+  tab.click("Count the coins")
+  expect tab.has_text(css(".verdict"), verdict) and tab.count(css(".cheering")) == crowds
 }

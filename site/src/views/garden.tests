@@ -35,3 +35,8 @@ test "watering twice wastes no can, and an empty barrel says so" {
   expect tab.is_visible("The barrel is empty until next month.")
   expect tab.count(css(".bed .drop.full")) == 7
 }
+
+test "the top bar warns of a hot month" {
+  tab = open_after([:end_month, :end_month])
+  expect tab.texts(css(".forecast span")) == ["Rain now", "Hot next"]
+}

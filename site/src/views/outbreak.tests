@@ -33,6 +33,7 @@ test "Black Streak needs another ancestor" {
   tab = open_after(List.filled(17, Move.end_month))
   tab.double_click("Next month")
   expect tab.is_visible("Only the Clay set resists it, and that comes from Elephant Horn.")
+  expect tab.texts(css(".toll")) == ["It has struck 3 of your 4 plants."]
   tab.press("escape")
   select_bed(tab, 3)
   expect tab.texts(css(".bed-panel .trait"))

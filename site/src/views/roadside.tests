@@ -41,3 +41,11 @@ test "the stall's sign changes with the first taste of a seedless banana" {
   tab.click("Back to the garden")
   expect tab.texts(css(".slogan")) == ["Now seedless!"]
 }
+
+test "the panel shows each customer's own offer" {
+  tab = open_after([:taste(0), :end_month])
+  expect tab.texts(css(".offers b"))
+    == ["Sell to Ravi", "Sell to Leela", "Sell to Mina", "Sell to Tomas"]
+  expect tab.texts(css(".offers .price"))
+    == ["★☆☆☆☆ 6 coins", "★☆☆☆☆ 6 coins", "★★★☆☆ 24 coins", "★☆☆☆☆ 6 coins"]
+}

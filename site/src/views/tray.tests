@@ -38,3 +38,12 @@ test "a cross can't be undone, and its seedlings wait through a reload and a mon
   expect tab.texts(css(".seedling button"))
     == ["Plant Silk Tusk", "Planted", "Plant Temple Lantern"]
 }
+
+test "a mother with four sets is credited with two of them" {
+  tab = open_after([:cross(1, 0)])
+  tab.click("Seed tray (3)")
+  hers = ".seedling:first-child .half:nth-of-type(1)"
+  his = ".seedling:first-child .half:nth-of-type(2)"
+  expect tab.has_text(css(hers), "Elephant Horn") and tab.texts(css("{hers} .bead")) == ["F", "Y"]
+  expect tab.has_text(css(his), "Honey Finger") and tab.texts(css("{his} .bead")) == ["H"]
+}
