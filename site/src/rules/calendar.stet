@@ -33,3 +33,6 @@ pub fn month_name(month: Month) -> Text { month_of_year(month).label }
 
 expect [1, 12, 13, 30].map(month => month_name(month)) == ["January", "December", "January", "June"]
 expect [1, 4, 6, 16].map(month => weather_in(month)) == [:fair, :hot, :rain, :hot]
+
+expect List.filled_by(12, i => weather_in(i + 1))
+  == [:fair, :fair, :rain, :hot, :hot, :rain, :rain, :fair, :fair, :rain, :fair, :fair]

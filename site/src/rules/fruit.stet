@@ -18,8 +18,15 @@ pub fn Flavor.distance_to(self, other: Flavor) -> Int {
 
 fn rounded_mean(total: Int, count: Int) -> Int { (2 * total + count) / (2 * count) }
 
+spec fn is_nearest_to_mean(level: Int, total: Int, count: Int) -> Bool {
+  -count < 2 * (level * count - total) <= count
+}
+
 // A gardener's guess at a flavor is the average of the sets.
 pub fn guess_flavor(genome: Genome) -> Flavor {
+  claim is_nearest_to_mean(result.sweetness, genome.sum(set => Int(set.sweetness)), genome.size)
+  claim is_nearest_to_mean(result.starch, genome.sum(set => Int(set.starch)), genome.size)
+
   Flavor {
     sweetness: rounded_mean(genome.sum(set => Int(set.sweetness)), genome.size),
     starch: rounded_mean(genome.sum(set => Int(set.starch)), genome.size),

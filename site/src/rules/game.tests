@@ -1,3 +1,5 @@
+import json
+
 fn Game.skip_to(edit self, month: Month) {
   while @month < month { @play(:end_month) }
 }
@@ -138,4 +140,45 @@ test "no run of moves makes the game panic" (seed: u32, moves: List<Move>) {
 
 test "a game may be set in any of the valleys" {
   expect List.filled_by(8, seed => Game(u32(seed)).valley()) == Valley.all
+}
+
+test "the customers differ from game to game and from month to month" {
+  var queues = Set<List<Customer>>()
+  for seed in 0..4 {
+    var game = Game(u32(seed))
+    for month in 1..=30 {
+      game.skip_to(month)
+      queues.add(game.customers())
+    }
+  }
+
+  // There are 1,680 possible queues, so about four of these 120 would repeat by chance.
+  expect queues.size >= 110
+}
+
+fn Game.allowed_moves(self) -> List<Move> {
+  var moves: List<Move> = [:end_month]
+  for bed in every_bed {
+    moves += [Move.water(bed), :taste(bed), :clear(bed), :buy_ancestor(bed % 4, bed)]
+    moves += @customers().map(customer => Move.sell(bed, customer))
+    moves += @tray.map(id => Move.plant_seedling(id, bed))
+    moves += every_bed.flat_map(other => [Move.cross(bed, other), :plant_shoot(bed, other)])
+
+    // Digging at every chance would soon leave the garden bare.
+    if @empty_bed() is none { moves.push(:dig_up(bed)) }
+  }
+
+  moves.filter(move => @refusal(move) is none)
+}
+
+// Generated moves are mostly refused, so this picks among the allowed ones to reach the late game.
+test "a whole game of random moves can be saved and read back after each one" {
+  seed = each(0..4)
+  var game = Game(u32(seed)), chance = random.new(seed)
+  while not game.is_over {
+    game.play(chance.choice(game.allowed_moves()) else panic("a month can always be ended"))
+    expect json.decode<Game>(json.encode(game)) == game
+  }
+
+  expect game.sales.size > 0 and game.notebook.varieties.count(variety => variety.was_planted) > 4
 }
