@@ -1,4 +1,5 @@
 import ./gardener { play_until }
+import ./moves { Move }
 
 test "Leela warns of a blight, and then points to the parents or the forager" {
   expect advise(play_until(0, :expects_both_blights, 7)) == :beware(:yellow)
@@ -19,4 +20,37 @@ test "she doesn't suggest a cross that can't be made" {
 test "she gives up on breeding once a seedling couldn't fruit in time" {
   expect advise(play_until(0, :plants_only_clones, 27)) == :recover(:moss)
   expect advise(play_until(0, :plants_only_clones, 28)) == :wind_down
+}
+
+// Each game begins with a sale, which ends her first lesson.
+fn advice_after(moves: [Move]) -> Advice {
+  var game = Game(0)
+  for move in [Move.taste(0), :sell(0, :farid)] { game.play(move) }
+  for move in moves { game.play(move) }
+  advise(game)
+}
+
+test "she notices when there's no parent with four sets" {
+  expect advice_after([:dig_up(1), :dig_up(3)]) == :find_a_parent(4)
+}
+
+test "she asks for water only while there's some in the barrel" {
+  dry: List<Move> = [:cross(0, 1), :plant_seedling(4, 4), :end_month]
+  expect advice_after(dry) == :water
+  expect advice_after(dry + [:water(0), :water(1), :water(2)]) == :wait
+}
+
+test "she suggests side shoots until there are three good plants" {
+  grown: List<Move> = [
+    :cross(0, 1), :plant_seedling(4, 4), :water(4), :end_month, :end_month, :plant_shoot(4, 5),
+  ]
+  expect advice_after(grown) == :spread(4)
+  expect advice_after(grown + [:water(5), :end_month, :dig_up(0), :plant_shoot(4, 0)]) == :chat
+}
+
+test "a resistance that only seedless plants have is as good as lost" {
+  // Variety 4 gets Moss from Old Stony, which is then dug up. It has no Clay for Black Streak.
+  bred: List<Move> = [:water(2), :cross(2, 3), :plant_seedling(4, 4), :dig_up(2)]
+  expect advice_after(bred + List.filled(9, Move.end_month)) == :spread(4)
+  expect advice_after(bred + List.filled(18, Move.end_month)) == :recover(:moss)
 }
