@@ -23,5 +23,13 @@ pub fn offer_for(game: Game, bed: BedId, customer: Customer) -> Offer? {
 }
 
 pub fn best_offer(game: Game, customer: Customer) -> Offer? {
+  claim if result is some(best) { offer_for(game, best.bed, customer) == best }
+  claim every bed: BedId {
+    if offer_for(game, bed, customer) is some(offer) {
+      result is some(best) and offer.coins <= best.coins
+    }
+  }
+
+  prove every bed: BedId { every_bed[bed] == bed }
   every_bed.filter_map(bed => offer_for(game, bed, customer)).max_by(offer => offer.coins)
 }

@@ -53,6 +53,9 @@ pub proof fn no_bunch_beats_the_best_offer(game: Game, bed: BedId, customer: Cus
   } else {
     earnings(game, bed, customer) is none
   }
+
+  an_offer_is_honored(game, bed, customer)
+  if best_offer(game, customer) is some(best) { an_offer_is_honored(game, best.bed, customer) }
 }
 
 // A customer pays the same for any two bunches of one size that have the same sweetness, starch
