@@ -19,29 +19,54 @@ It's written in Stet, whose pages are experimental. It has been tried only in Ch
 
 ## The rules that it keeps
 
-These are **proved** for every game, for calls that return without a panic. Most of the claims are
-in [promises/](site/src/rules/promises).
+These are **proved** for every game and every move. Most of the claims are in
+[promises/](site/src/rules/promises), in the files named here.
 
-- A seedling has exactly half of each parent's sets and no others, and keeps them when it's planted.
-- Two grown plants with water can always make the month's cross, unless one has three sets, and then
-  they never can.
-- A fruit is seedless just when its plant has three sets, and no seedless variety is a parent.
-- A side shoot has its parent's sets, and is as sick as its parent. Plants with the same sets that
-  are equally sick are still so a month later.
-- A customer pays the same for two bunches with the same size, sweetness, starch and seeds, whatever
-  plants bore them. Fewer seeds, or a flavor nearer to their wish, never lowers the price of a hand.
-- No variety's sets ever change, and only digging removes a plant.
-- A refused move changes nothing, and your coins never go below zero.
+- **Breeding** (breeding.stet). A seedling has exactly half of each parent's sets and no others. Two
+  grown plants with water can always make the month's cross, unless one has three sets, and then
+  they never can. A fruit is seedless just when its plant has three sets, and no seedless variety is
+  a parent. The wild ancestors always have their own sets, and are seedy.
+- **The forecast** (odds.stet). Each seedling is one of the forecast's 36 possible children, picked
+  by two throws of its own. A chance of resistance is the share of those that resist, to the nearest
+  percent, so 0% and 100% always come true. A guess at a flavor is the rounded average of the sets.
+- **Planting** (planting.stet). A plant gets into a bed only as a seedling from the tray, as a side
+  shoot, or as a wild ancestor from the forager. A seedling keeps its sets and is planted only once,
+  and a shoot has its parent's sets and its blight. So a variety with three sets spreads only by
+  shoots, and is gone once its last plant is dug up. Only digging removes a plant.
+- **Blight** (sickness.stet). A plant gets a step sicker each month, up to three, just when a blight
+  has come that none of its sets resists. So plants with the same sets, in any order, that are
+  equally sick stay so. Nothing cures blight, and nothing else shrinks a bunch.
+- **Selling** (selling.stet). A sale pays the customer's price, which is what they offered, and their
+  best offer is their highest. They pay the same for bunches with the same size, sweetness, starch
+  and seeds, whatever plants bore them. More hands, fewer seeds or a flavor nearer to their wish
+  never earns less. A hand earns 1 to 10 coins, at most 4 if it has seeds, and 10 just when it's
+  seedless and within a point of the wish.
+- **Every move** (permission.stet, changes.stet). A move is accepted just when the rules allow it,
+  and changes only what it should of the beds, notebook, tray, coins, barrel and calendar. No
+  variety's sets or parents ever change. A refused move changes nothing, no move panics, and your
+  coins never go below zero.
+
+**The proofs stop** at `Game.play` and the functions that work out offers and forecasts. Undo and
+New game replace the whole game, so Undo can bring back a plant or return a seedling to the tray.
+The claims take the game's tables and its random numbers as given, and don't say which reason a
+refusal gives.
+
+A saved game is **checked when it's loaded**, and gives way to a new one if it has an altered
+ancestor, an impossible seedling, a planted variety in the tray, or more coins than that many sales
+could earn. An edit that passes those checks isn't noticed.
 
 These are **only tested**:
 
-- That sales and plantings are accepted when they should be, and that nothing panics.
-- The figures for flavors, their distance from a wish, stars and prices, and the odds of a cross.
-- That blight strikes the right plants in the right months, and that in every valley two ancestors
-  can have a seedless child that resists both blights.
+- That the dice are fair and independent, by counting the seedlings of 2,400 games for each kind of
+  cross, and that customers and valleys vary.
+- The opening garden, the weather, the figures for sets and wishes, a tasting's surprise, the number
+  of seeds and hands, and the exact stars and prices between the limits above.
+- That in every valley two ancestors can have a seedless child that resists both blights.
 - The balance. In 16 games each, a simple gardener never buys the land without crossing, or after
   digging up the ancestors at once. One who keeps them buys it at least 12 times.
-- All that the page shows and does, including Leela's advice, saving, Undo and playing in two tabs.
+- That a game reads back as it was saved, and that one from the first release still loads.
+- What the page shows and does, and that it doesn't panic. That includes drawing the right offer or
+  forecast, Leela's advice, the ending, Undo and playing in two tabs.
 
 ## Where the brief was silent
 
@@ -58,6 +83,7 @@ These are **only tested**:
 | In site/src | What it has |
 |-|-|
 | rules/ | The whole game as plain values and functions, with its claims. Start at game.stet |
+| rules/promises/ | The proved rules, none of whose code runs |
 | session.stet, keys.stet | The saved game, the selection, the open dialog, Undo and the shortcuts |
 | views/ | The parts of the page, each with its styles and its tests |
 | art/ | The SVG drawings |
