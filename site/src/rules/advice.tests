@@ -18,8 +18,18 @@ test "she doesn't suggest a cross that can't be made" {
 }
 
 test "she gives up on breeding once a seedling couldn't fruit in time" {
-  expect advise(play_until(0, :plants_only_clones, 27)) == :recover(:moss)
-  expect advise(play_until(0, :plants_only_clones, 28)) == :wind_down
+  expect advise(play_until(0, :never_crosses, 27)) == :breed_resistance
+  expect advise(play_until(0, each(:never_crosses, :plants_only_clones), 28)) == :wind_down
+
+  var game = play_until(0, :never_crosses, 27)
+  game.play(:cross(0, 1))
+  expect advise(game) == :wind_down
+}
+
+// An ancestor bought in month 26 has time for three seedlings, with one bunch each: 180 coins.
+test "she doesn't send you to the forager once the fee can't be earned back" {
+  expect advise(play_until(0, :plants_only_clones, 25)) == :recover(:moss)
+  expect advise(play_until(0, :plants_only_clones, each(26, 27))) == :wind_down
 }
 
 // Each game begins with a sale, which ends her first lesson.
@@ -53,4 +63,10 @@ test "a resistance that only seedless plants have is as good as lost" {
   bred: List<Move> = [:water(2), :cross(2, 3), :plant_seedling(4, 4), :dig_up(2)]
   expect advice_after(bred + List.filled(9, Move.end_month)) == :spread(4)
   expect advice_after(bred + List.filled(18, Move.end_month)) == :recover(:moss)
+}
+
+test "she doesn't send you to the forager for a set that a parent in the tray has" {
+  // Old Stony has fertile seedlings with Honey Finger, and is then dug up.
+  bred: List<Move> = [:water(2), :cross(2, 0), :dig_up(2)]
+  expect advice_after(bred + List.filled(9, Move.end_month)) is not :recover(_)
 }
