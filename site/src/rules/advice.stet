@@ -4,9 +4,15 @@ import ./calendar { last_month }
 import ./game { Game }
 import ./genetics { ChromosomeSet, Genome, is_fertile }
 import ./market { best_offer }
-import ./moves { every_bed }
+import ./moves { BedId, every_bed }
 import ./notebook { VarietyId }
 import ./plant { Stage }
+
+const last_month_to_sow = last_month - Stage.seedling.months_to_fruit
+
+// After this, a parent from the tray couldn't have a child in fruit, and one from the forager
+// couldn't have enough of them to repay its fee.
+const last_month_for_a_new_parent = last_month_to_sow - 2
 
 pub type Advice =
   | taste_first
@@ -15,6 +21,7 @@ pub type Advice =
   | cross_next_month
   | find_a_parent(sets: Int)
   | plant_seedling
+  | plant_parent(VarietyId)
   | breed_resistance
   | recover(ChromosomeSet)
   | beware(Blight)
@@ -27,7 +34,7 @@ pub type Advice =
 
 pub fn advise(game: Game) -> Advice {
   if game.is_over { return :farewell }
-  if game.month + Stage.seedling.months_to_fruit > last_month { return :wind_down }
+  if game.month > last_month_to_sow { return :wind_down }
   if first_lesson(game) is some(lesson) { return lesson }
 
   crops = every_bed
@@ -53,16 +60,43 @@ fn first_lesson(game: Game) -> Advice? {
 fn toward_a_crop(game: Game) -> Advice {
   if game.tray.any(id => is_good_crop(game, game.variety(id).genome)) { return :plant_seedling }
 
-  parents = every_bed.filter_map(bed => game.genome_in(bed)).filter(genome => is_fertile(genome))
+  parents = growing_parents(game)
   for blight in blights_in(game.month) {
     shield = game.valley().shield(blight)
-    if not parents.any(parent => parent.has(shield)) { return :recover(shield) }
+    if not parents.any(parent => parent.has(shield)) {
+      return instead_of_buying(game, parent => parent.has(shield)) else :recover(shield)
+    }
   }
 
   for sets in [2, 4] {
-    if not parents.any(parent => parent.size == sets) { return :find_a_parent(sets) }
+    if not parents.any(parent => parent.size == sets) {
+      return instead_of_buying(game, parent => parent.size == sets) else :find_a_parent(sets)
+    }
   }
 
-  if game.has_crossed { return :cross_next_month }
+  if game.has_crossed {
+    return if game.month < last_month_to_sow { :cross_next_month } else { :wind_down }
+  }
+
   if blights_in(game.month).is_empty() { :cross } else { :breed_resistance }
+}
+
+fn growing_parents(game: Game) -> List<Genome> {
+  claim every bed: BedId {
+    if game.genome_in(bed) is some(genome) and genome.size != 3 { result.has(genome) }
+  }
+
+  prove every bed: BedId { every_bed[bed] == bed }
+  every_bed.filter_map(bed => game.genome_in(bed)).filter(genome => is_fertile(genome))
+}
+
+// Returns none if the forager is the best way to get the parent that's missing.
+fn instead_of_buying(game: Game, would_do: fn(Genome) -> Bool) -> Advice? {
+  if game.month > last_month_for_a_new_parent { return :wind_down }
+  for id in game.tray {
+    genome = game.variety(id).genome
+    if is_fertile(genome) and would_do(genome) { return :plant_parent(id) }
+  }
+
+  none
 }

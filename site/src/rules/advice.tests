@@ -68,5 +68,5 @@ test "a resistance that only seedless plants have is as good as lost" {
 test "she doesn't send you to the forager for a set that a parent in the tray has" {
   // Old Stony has fertile seedlings with Honey Finger, and is then dug up.
   bred: List<Move> = [:water(2), :cross(2, 0), :dig_up(2)]
-  expect advice_after(bred + List.filled(9, Move.end_month)) is not :recover(_)
+  expect advice_after(bred + List.filled(9, Move.end_month)) == :plant_parent(4)
 }

@@ -34,6 +34,7 @@ fn in_words(advice: Advice) -> Text {
     :cross_next_month => "That wasn't the seedling you need. You can cross again next month."
     :find_a_parent(sets) => "A seedless banana needs a parent with {sets} sets. Pick an empty bed to see what you can get."
     :plant_seedling => "There's a seedless one in your seed tray that's worth a bed, even if you have to dig something up."
+    :plant_parent(id) => "{session.game.variety(id).name}, in your seed tray, is the parent that you're missing. Plant it before your next cross."
     :breed_resistance => "Your seedless plants can't breed their way out. Go back to the seedy ones, and cross for three sets with every shield."
     :recover(set) => "None of your fertile plants has the {set.label} set. Pick an empty bed: the forager sells {ancestor_with(set).name} for {forager_fee}."
     :beware(blight) =>
@@ -41,7 +42,7 @@ fn in_words(advice: Advice) -> Text {
     :water => "A seedless plant is dry, and won't grow. Press its drops to water it."
     :wait => "Now it needs time. Keep a drop of water in its bed, and press Next month."
     :spread(id) => "{session.game.variety(id).name} is doing well, but it will never be a parent. If it sells well, copy it with side shoots."
-    :wind_down => "It's too late for seedlings now. Sell every bunch you can."
+    :wind_down => "It's too late to breed a new crop. Sell every bunch you can."
     :farewell =>
       "That's the last of the chips. In another valley, other sets may hold the resistance."
     :chat => small_talk[session.game.month % small_talk.size]

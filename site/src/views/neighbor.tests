@@ -1,6 +1,7 @@
 import test_tabs { css }
 
 import ../helpers { open_after }
+import ../rules/moves { Move }
 
 with test_tabs
 
@@ -22,4 +23,10 @@ test "doing just what Leela says leads to a seedless banana" {
   }
 
   expect tab.has_text(css(".note"), "Not one seed!")
+}
+
+test "she names the seedling that can stand in for a lost ancestor" {
+  bred: List<Move> = [:taste(0), :sell(0, :farid), :water(2), :cross(2, 0), :dig_up(2)]
+  tab = open_after(bred + List.filled(9, Move.end_month))
+  expect tab.has_text(css(".advice"), "Silk Tusk, in your seed tray, is the parent")
 }

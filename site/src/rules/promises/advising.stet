@@ -11,6 +11,7 @@ spec fn months_to_a_harvest(advice: Advice) -> Int {
     :spread(_) => 2
     :plant_seedling | :cross | :breed_resistance => 3
     :cross_next_month | :recover(_) | :find_a_parent(_) => 4
+    :plant_parent(_) => 5
     :taste_first | :sell_first | :beware(_) | :water | :wait | :wind_down | :farewell | :chat => 0
   }
 }
