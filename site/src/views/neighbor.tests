@@ -1,6 +1,6 @@
 import test_tabs { css }
 
-import ../helpers { open_after }
+import ../helpers { first_harvest, open_after }
 import ../rules/moves { Move }
 
 with test_tabs
@@ -29,4 +29,11 @@ test "she names the seedling that can stand in for a lost ancestor" {
   bred: List<Move> = [:taste(0), :sell(0, :farid), :water(2), :cross(2, 0), :dig_up(2)]
   tab = open_after(bred + List.filled(9, Move.end_month))
   expect tab.has_text(css(".advice"), "Silk Tusk, in your seed tray, is the parent")
+}
+
+test "she finds gravel in a first bunch only if it has seeds" {
+  (bed, has_seeds) = each((0, true), (4, false))
+  tab = open_after(first_harvest + [:taste(bed)])
+  expect tab.has_text(css(".advice"), "Sell the bunch")
+  expect tab.has_text(css(".advice"), "gravel") == has_seeds
 }
