@@ -3,6 +3,28 @@ import ../advice { Advice, advise }
 import ../game { Game }
 import ../genetics { Genome }
 import ../moves { BedId }
+import ./sickness { is_exposed }
+
+spec fn is_a_crop(game: Game, sets: Genome) -> Bool {
+  sets.size == 3 and not is_exposed(sets, game.valley(), game.month)
+}
+
+spec fn is_for_sale(game: Game, bed: BedId, has_seeds: Bool) -> Bool {
+  game.plant_in(bed) is some(plant)
+    and plant.stage == :ripe
+    and game.variety(plant.variety).is_tasted
+    and (game.variety(plant.variety).genome.size != 3) == has_seeds
+}
+
+// What she says of a bunch or a seedling is true of one that you have.
+pub proof fn she_describes_what_you_have(game: Game) {
+  claim match advise(game) {
+    :sell_first => any bed: BedId { is_for_sale(game, bed, has_seeds: true) }
+    :plant_seedling => any id in game.tray { is_a_crop(game, game.variety(id).genome) }
+    :plant_parent(id) => game.tray.has(id) and game.variety(id).genome.size != 3
+    else => true
+  }
+}
 
 // How soon a seedless bunch could be ripe, with the best of luck, for a player who does as she
 // says.

@@ -6,7 +6,7 @@ import ../moves { BedId, Move }
 import ../plant { Plant }
 import ./trial { after }
 
-spec fn is_exposed(sets: Genome, valley: Valley, month: Int) -> Bool {
+pub spec fn is_exposed(sets: Genome, valley: Valley, month: Int) -> Bool {
   (month >= 10 and not sets.has(valley.against_yellow))
     or (month >= 19 and not sets.has(valley.against_black))
 }
