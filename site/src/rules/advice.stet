@@ -7,6 +7,7 @@ import ./market { best_offer }
 import ./moves { BedId, every_bed }
 import ./notebook { VarietyId }
 import ./plant { Stage }
+import ./promises/advising { is_sound }
 
 const last_month_to_sow = last_month - Stage.seedling.months_to_fruit
 
@@ -16,7 +17,7 @@ const last_month_for_a_new_parent = last_month_to_sow - 2
 
 pub type Advice =
   | taste_first
-  | sell_first
+  | sell_first(has_seeds: Bool)
   | cross
   | cross_next_month
   | find_a_parent(sets: Int)
@@ -52,12 +53,22 @@ fn is_good_crop(game: Game, genome: Genome) -> Bool {
 }
 
 fn first_lesson(game: Game) -> Advice? {
+  claim if result is some(lesson) { is_sound(game, lesson) }
+
   if not game.sales.is_empty() { return none }
-  if game.customers().any(customer => best_offer(game, customer) is not none) { return :sell_first }
+  for customer in game.customers() {
+    offer = best_offer(game, customer) else continue
+    genome = game.genome_in(offer.bed) else panic("an offer is for a plant's bunch")
+    return :sell_first(is_fertile(genome))
+  }
+
   if every_bed.any(bed => game.refusal(:taste(bed)) is none) { :taste_first } else { none }
 }
 
 fn toward_a_crop(game: Game) -> Advice {
+  proved require game.month <= last_month_to_sow
+  claim is_sound(game, result)
+
   if game.tray.any(id => is_good_crop(game, game.variety(id).genome)) { return :plant_seedling }
 
   parents = growing_parents(game)

@@ -28,7 +28,8 @@ pub view Neighbor() {
 fn in_words(advice: Advice) -> Text {
   match advice {
     :taste_first => "Have {land_price.with_commas()} coins after {last_month} months, and this land is yours. First see what you've got: press Taste on a ripe plant."
-    :sell_first => "Delicious, apart from the gravel. Sell the bunch to whoever offers most."
+    :sell_first(true) => "Delicious, apart from the gravel. Sell the bunch to whoever offers most."
+    :sell_first(false) => "Delicious, and not one seed! Sell the bunch to whoever offers most."
     :cross =>
       "Nobody pays much for seeds. Pick a plant with two sets, and Cross it with one that has four."
     :cross_next_month => "That wasn't the seedling you need. You can cross again next month."
