@@ -71,3 +71,20 @@ test "the forecast gives nothing away about a blight that hasn't come" {
   tab.click("Cross")
   expect tab.count(css(".odds b")) == odds
 }
+
+test "no can is asked for when the month's cross has been made" {
+  tab = open_after([:cross(0, 1)])
+  select_bed(tab, 3)
+  tab.click("Cross")
+  expect tab.texts(css(".dialog-buttons > *"))
+    == ["You've made this month's cross.", "Pollinate", "Not now"]
+}
+
+test "the last can isn't asked for when both parents are dry" {
+  tab = open_after([:end_month, :water(2), :water(3)])
+  tab.click("Cross")
+  tab.click(css("#partner-2"))
+  expect tab.texts(css(".dialog-buttons button")) == ["Pollinate", "Not now"]
+  tab.click(css("#partner-4"))
+  expect tab.texts(css(".dialog-buttons button")) == ["Water Honey Finger", "Pollinate", "Not now"]
+}
