@@ -14,13 +14,13 @@ spec fn can_be_a_parent(game: Game, bed: BedId) -> Bool {
   is_thriving(game, bed) and game.genome_in(bed)?.size != 3
 }
 
-spec fn is_ripe(game: Game, bed: BedId, is_tasted: Bool) -> Bool {
+pub spec fn is_ripe(game: Game, bed: BedId, is_tasted: Bool) -> Bool {
   game.beds[bed] is :planted(plant)
     and plant.stage == :ripe
     and game.variety(plant.variety).is_tasted == is_tasted
 }
 
-spec fn is_waiting(game: Game, customer: Customer) -> Bool {
+pub spec fn is_waiting(game: Game, customer: Customer) -> Bool {
   game.customers().has(customer)
     and every sale in game.sales { sale.month != game.month or sale.customer != customer }
 }
