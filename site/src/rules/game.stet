@@ -148,17 +148,28 @@ fn Game.ripe_plant(self, bed: BedId) -> Plant {
   plant
 }
 
-// Only a grown plant with water has flowers or shoots to spare.
-fn Game.thriving_plant(self, bed: BedId) -> Plant {
+// Only a grown plant has flowers or shoots to spare.
+fn Game.grown_plant(self, bed: BedId) -> Plant {
   plant = @needed_plant(bed)
   if not plant.stage.is_grown { fail Refusal.too_young }
-  if plant.is_thirsty() { fail Refusal.thirsty }
   plant
 }
 
-fn Game.parent_in(self, bed: BedId) -> VarietyId {
+fn Game.parent_in(self, bed: BedId) -> Plant {
   if not is_fertile(@variety(@needed_plant(bed).variety).genome) { fail Refusal.sterile }
-  @thriving_plant(bed).variety
+  @grown_plant(bed)
+}
+
+fn Game.ready_parents(self, mother: BedId, father: BedId) -> Parents {
+  (hers, his) = (@parent_in(mother), @parent_in(father))
+  if @has_crossed { fail Refusal.crossed }
+  if mother == father { fail Refusal.same_plant }
+
+  // Water comes last, so that no can is spent on a cross that would still be refused.
+  dry = [hers, his].count(plant => plant.is_thirsty())
+  if dry > @cans { fail Refusal.too_few_cans }
+  if dry > 0 { fail Refusal.thirsty }
+  Parents { mother: hers.variety, father: his.variety }
 }
 
 fn Game.pay(edit self, cost: Size) {
@@ -200,6 +211,7 @@ spec fn Game.can_breed(self, bed: BedId) -> Bool {
 fn Game.cross(edit self, mother: BedId, father: BedId) {
   claim succeeds
     == old (@can_breed(mother) and @can_breed(father) and mother != father and not @has_crossed)
+  claim if (old self).ready_parents(mother, father) fails reason { fails reason }
   claim if fails { identical(self, old self) }
   claim if succeeds {
     identical(self, Game { ..old self, notebook: @notebook, tray: @tray, has_crossed: true })
@@ -217,10 +229,7 @@ fn Game.cross(edit self, mother: BedId, father: BedId) {
       )
   }
 
-  parents = Parents { mother: @parent_in(mother), father: @parent_in(father) }
-  if @has_crossed { fail Refusal.crossed }
-  if mother == father { fail Refusal.same_plant }
-
+  parents = @ready_parents(mother, father)
   var dice = @dice()
   @tray.clear()
   for sown in 0..seedlings_a_cross {
@@ -253,7 +262,8 @@ fn Game.buy_ancestor(edit self, variety: VarietyId, to: BedId) {
 }
 
 fn Game.plant_shoot(edit self, from: BedId, to: BedId) {
-  parent = @thriving_plant(from)
+  parent = @grown_plant(from)
+  if parent.is_thirsty() { fail Refusal.thirsty }
   if parent.has_given_shoot { fail Refusal.no_shoot_left }
   if @beds[to] != :empty { fail Refusal.no_room }
   @beds[from] = :planted(Plant { ..parent, has_given_shoot: true })

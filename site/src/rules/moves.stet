@@ -27,6 +27,7 @@ pub table Refusal | reason: Str {
   not_overgrown   | "That bed is clear already."
   too_few_coins   | "You haven't enough coins."
   no_cans         | "The barrel is empty until next month."
+  too_few_cans    | "It needs more water than the barrel has."
   soaked          | "The soil is soaked already."
   thirsty         | "It needs water first."
   too_young       | "It's too young."

@@ -84,7 +84,8 @@ test "the last can isn't asked for when both parents are dry" {
   tab = open_after([:end_month, :water(2), :water(3)])
   tab.click("Cross")
   tab.click(css("#partner-2"))
-  expect tab.texts(css(".dialog-buttons button")) == ["Pollinate", "Not now"]
+  expect tab.texts(css(".dialog-buttons > *"))
+    == ["It needs more water than the barrel has.", "Pollinate", "Not now"]
   tab.click(css("#partner-4"))
   expect tab.texts(css(".dialog-buttons button")) == ["Water Honey Finger", "Pollinate", "Not now"]
 }

@@ -91,7 +91,10 @@ proof fn stays_planted(game: Game, moves: [Move], id: VarietyId) {
   require was_planted(game, id)
   claim was_planted(after_all(game, moves), id)
 
-  if moves.first() is some(move) { stays_planted(after(game, move) else game, moves[1..], id) }
+  if moves.first() is some(move) {
+    a_move_changes_only_its_own_entry(game, move, id)
+    stays_planted(after(game, move) else game, moves[1..], id)
+  }
 }
 
 // When the last plant of a seedless variety has been dug up, nothing brings that variety back.

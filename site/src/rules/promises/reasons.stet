@@ -25,6 +25,8 @@ spec fn is_true_of(game: Game, move: Move, reason: Refusal) -> Bool {
     (:too_few_coins, :clear(_)) => game.coins < 80
     (:too_few_coins, :buy_ancestor(_, _)) => game.coins < 250
     (:no_cans, :water(_)) => game.cans == 0
+    (:too_few_cans, :cross(one, other)) =>
+      cans_needed(game, one) + cans_needed(game, other) > game.cans
     (:soaked, :water(bed)) => game.plant_in(bed)?.water == 2
     (:thirsty, :plant_shoot(from, _)) => cans_needed(game, from) > 0
     (:thirsty, :cross(one, other)) => cans_needed(game, one) + cans_needed(game, other) > 0
