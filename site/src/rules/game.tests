@@ -131,6 +131,16 @@ test "the forager sells only wild ancestors" {
   expect game.genome_in(4) == some([:stone, :moss]) and game.coins == 10
 }
 
+test "the forager doesn't sell an ancestor that's still growing" {
+  var game = Game(0)
+  game.earn(500)
+  expect game.refusal(:buy_ancestor(0, 5)) is not none
+  for move in [Move.plant_shoot(0, 4), :dig_up(0)] { game.play(move) }
+  expect game.refusal(:buy_ancestor(0, 5)) is not none
+  for move in [Move.dig_up(4), :buy_ancestor(0, 5)] { game.play(move) }
+  expect game.refusal(:buy_ancestor(0, 4)) is not none
+}
+
 test "no run of moves makes the game panic" (seed: u32, moves: List<Move>) {
   var game = Game(seed)
   for move in moves {
