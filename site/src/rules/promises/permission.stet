@@ -2,6 +2,7 @@
 import ../customers { Customer }
 import ../game { Game }
 import ../moves { BedId, Move }
+import ../notebook { VarietyId }
 import ./trial { after }
 
 pub spec fn is_thriving(game: Game, bed: BedId) -> Bool {
@@ -25,6 +26,12 @@ pub spec fn is_waiting(game: Game, customer: Customer) -> Bool {
     and every sale in game.sales { sale.month != game.month or sale.customer != customer }
 }
 
+pub spec fn is_lost(game: Game, id: VarietyId) -> Bool {
+  every bed in game.beds {
+    if bed is :planted(plant) { plant.variety != id }
+  }
+}
+
 spec fn is_allowed(game: Game, move: Move) -> Bool {
   match move {
     :water(bed) => game.beds[bed] is :planted(plant) and plant.water < 2 and game.cans > 0
@@ -38,7 +45,8 @@ spec fn is_allowed(game: Game, move: Move) -> Bool {
     :plant_shoot(from, to) => is_thriving(game, from)
       and game.plant_in(from)?.has_given_shoot == false
       and game.beds[to] == :empty
-    :buy_ancestor(id, to) => id < 4 and game.coins >= 250 and game.beds[to] == :empty
+    :buy_ancestor(id, to) =>
+      id < 4 and is_lost(game, id) and game.coins >= 250 and game.beds[to] == :empty
     :dig_up(bed) => game.beds[bed] is :planted(_)
     :clear(bed) => game.beds[bed] == :overgrown and game.coins >= 80
     :rename(id, _) => id < game.notebook.varieties.size
