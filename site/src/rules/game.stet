@@ -256,6 +256,7 @@ fn Game.plant_seedling(edit self, variety: VarietyId, to: BedId) {
 // The forager knows where the wild ancestors grow, so digging one up is costly but never fatal.
 fn Game.buy_ancestor(edit self, variety: VarietyId, to: BedId) {
   if variety >= ancestors.size { fail Refusal.no_such_variety }
+  if @plants_of(variety) > 0 { fail Refusal.not_lost }
   if @beds[to] != :empty { fail Refusal.no_room }
   @pay(forager_fee)
   @beds[to] = :planted(Plant { variety, stage: :young })

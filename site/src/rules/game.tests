@@ -123,6 +123,7 @@ test "a seedling is planted once, and if it has three sets it spreads only by sh
 test "the forager sells only wild ancestors" {
   var game = Game(0)
   game.play(:cross(0, 1))
+  game.play(:dig_up(2))
   expect game.refusal(:buy_ancestor(1, 4)) == :too_few_coins
   game.earn(260)
   expect game.refusal(:buy_ancestor(4, 4)) == :no_such_variety

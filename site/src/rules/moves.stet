@@ -40,4 +40,5 @@ pub table Refusal | reason: Str {
   same_plant      | "A cross takes two plants."
   crossed         | "You've made this month's cross."
   no_such_variety | "That variety isn't to be had."
+  not_lost        | "You're growing that one already."
 }

@@ -1,7 +1,7 @@
 // Why a move is refused. The page shows the reason, and a player acts on it.
 import ../game { Game }
 import ../moves { BedId, Move, Refusal }
-import ./permission { is_ripe, is_waiting }
+import ./permission { is_lost, is_ripe, is_waiting }
 
 spec fn is_bare(game: Game, bed: BedId) -> Bool { game.beds[bed] is not :planted(_) }
 
@@ -45,6 +45,7 @@ spec fn is_true_of(game: Game, move: Move, reason: Refusal) -> Bool {
     (:no_such_variety, :plant_seedling(id, _)) => not game.tray.has(id)
     (:no_such_variety, :buy_ancestor(id, _)) => id >= 4
     (:no_such_variety, :rename(id, _)) => id >= game.notebook.varieties.size
+    (:not_lost, :buy_ancestor(id, _)) => not is_lost(game, id)
     else => false
   }
 }
