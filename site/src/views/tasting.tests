@@ -40,3 +40,10 @@ test "a seedless banana keeps its new name, however the dialog is closed" {
 test "a blank name leaves the old one" {
   expect taste_and_name("  ", "enter").texts(css("#bed-5 b")) == ["Silk Tusk"]
 }
+
+test "taking back a sale, and pressing Undo once too often, doesn't lose the name" {
+  tab = taste_and_name("Big Mike", "enter")
+  tab.click(css("#buyer-joseph .sell"))
+  for _ in 0..2 { tab.press("u") }
+  expect tab.texts(css(".savings b, #bed-5 b")) == ["0", "Big Mike"]
+}
