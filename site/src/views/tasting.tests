@@ -1,4 +1,4 @@
-import test_tabs { BrowserTab, css }
+import test_tabs { BrowserTab, css, open_tab }
 
 import ../helpers { first_harvest, open_after }
 
@@ -46,4 +46,24 @@ test "taking back a sale, and pressing Undo once too often, doesn't lose the nam
   tab.click(css("#buyer-joseph .sell"))
   for _ in 0..2 { tab.press("u") }
   expect tab.texts(css(".savings b, #bed-5 b")) == ["0", "Big Mike"]
+}
+
+type WayOut = enter | escape | button | reload | close_tab | other_tab_moves
+
+test "what was last typed is the name, however the tasting ends and whatever is undone" {
+  (typed, name) = each(("Big Mike ", "Big Mike"), ("", "Silk Tusk"))
+  tab = open_after(first_harvest)
+  tab.click("Taste bed 5")
+  for text in ["First thought", typed] { tab.type(name_field, text) }
+  way_out = each(WayOut.all)
+  match way_out {
+    :enter | :escape => tab.press(way_out.name)
+    :button => tab.click("Back to the garden")
+    :reload => tab.reload()
+    :close_tab => tab.close()
+    :other_tab_moves => open_tab("/").click("Side shoot")
+  }
+
+  if way_out != :close_tab { tab.press("u") }
+  expect open_tab("/").texts(css("#bed-5 b")) == [name]
 }
