@@ -30,8 +30,9 @@ task report_lost_game {
 
 fn random_game() -> Game { Game(u32(Random.below(1_000_000_000))) }
 
-// Taking back one of these would let the player see the future and then change it.
-fn reveals_something(move: Move) -> Bool { move is :taste(_) | :cross(_, _) | :end_month }
+// Taking back one of these would let the player see the future and then change it, or would lose a
+// name that can't be given again.
+fn is_final(move: Move) -> Bool { move is :taste(_) | :cross(_, _) | :end_month | :rename(_, _) }
 
 // Returns false, having told the player why, if the move is refused.
 pub fn play(move: Move) -> ignorable Bool {
@@ -41,7 +42,7 @@ pub fn play(move: Move) -> ignorable Bool {
     return false
   }
 
-  if reveals_something(move) { @history.clear() } else { @history.record(before) }
+  if is_final(move) { @history.clear() } else { @history.record(before) }
   true
 }
 

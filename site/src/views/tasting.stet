@@ -5,7 +5,7 @@ import ../art/banana_plant { peel_hue }
 import ../art/cut_banana { CutBanana }
 import ../rules/customers { Customer, stars_lost_to }
 import ../rules/fruit { Fruit, Level }
-import ../rules/names { longest_name, read_name }
+import ../rules/names { Name, longest_name, read_name }
 import ../rules/notebook { VarietyId }
 import ../session
 import ./flavor { FlavorBars, StarRating }
@@ -31,22 +31,11 @@ fn seed_note(fruit: Fruit) -> Text {
 }
 
 pub view Tasting(id: VarietyId) {
-  var typed_name: Text = session.game.variety(id).name
-
-  // Escape keeps the name too, so that it isn't lost by closing the dialog the wrong way.
-  fn finish() {
-    if read_name(@typed_name) is some(name) and name != session.game.variety(id).name {
-      session.play(:rename(id, name))
-    }
-
-    session.close_overlay()
-  }
-
   variety = session.game.variety(id)
   fruit = variety.fruit()
 
-  <dialog.Dialog aria-label="Tasting" on.close={finish()}>
-    <form class="tasting" on.submit={finish()}>
+  <dialog.Dialog aria-label="Tasting" on.close={session.close_overlay()}>
+    <form class="tasting" on.submit={session.close_overlay()}>
       <h2>"You cut open {variety.name}"</h2>
       <CutBanana fruit={fruit} peel_hue={peel_hue(variety.genome)}/>
       <p class="note">
@@ -54,15 +43,26 @@ pub view Tasting(id: VarietyId) {
       </p>
       <FlavorBars variety={variety}/>
       <Verdicts fruit={fruit}/>
-      if variety.parents is not none {
-        <label>
-          "You bred it, so you name it"
-          <input maxlength={longest_name} value={edit @typed_name}/>
-        </label>
-      }
+      if variety.parents is not none { <NameField id={id}/> }
       <button class="primary" autofocus>"Back to the garden"</button>
     </form>
   </dialog.Dialog>
+}
+
+// This is the only chance to name it, so the name is saved as it's typed.
+view NameField(id: VarietyId) {
+  var first_name: Name = session.game.variety(id).name
+  var typed: Text = session.game.variety(id).name
+
+  fn save(text: Str) {
+    @typed = text
+    session.play(:rename(id, read_name(text) else @first_name))
+  }
+
+  <label>
+    "You bred it, so you name it"
+    <input maxlength={longest_name} value={@typed} on.input={save(value)}/>
+  </label>
 }
 
 view Verdicts(fruit: Fruit) {

@@ -64,6 +64,6 @@ test "what was last typed is the name, however the tasting ends and whatever is 
     :other_tab_moves => open_tab("/").click("Side shoot")
   }
 
-  if way_out != :close_tab { tab.press("u") }
+  while way_out != :close_tab and not tab.is_disabled("Undo") { tab.click("Undo") }
   expect open_tab("/").texts(css("#bed-5 b")) == [name]
 }
