@@ -26,3 +26,4 @@ expect Set.of(List.filled_by(143, number => made_up_name(number + 50))).size == 
 expect read_name("  Big Mike ") == some("Big Mike")
 expect read_name(" \u{a0}") is none
 expect read_name("é".repeat(18)) is not none and read_name("é".repeat(19)) is none
+expect read_name("\u{200b} \u{3164}") is none
