@@ -20,10 +20,18 @@ pub fn made_up_name(number: Size) -> Name {
   "{first_words[number % first_words.size]} {second_words[number % second_words.size]}"
 }
 
-pub fn read_name(typed: Str) -> Name? { Name.of(unicode.trim(typed)) }
+pub fn read_name(typed: Str) -> Name? {
+  if unicode.words(typed).all(word => is_invisible(word)) { return none }
+  Name.of(unicode.trim(typed))
+}
+
+fn is_invisible(word: Str) -> Bool {
+  unicode.trim_where(word, unicode.is_default_ignorable).is_empty()
+}
 
 expect Set.of(List.filled_by(143, number => made_up_name(number + 50))).size == 143
 expect read_name("  Big Mike ") == some("Big Mike")
 expect read_name(" \u{a0}") is none
 expect read_name("é".repeat(18)) is not none and read_name("é".repeat(19)) is none
 expect read_name("\u{200b} \u{3164}") is none
+expect read_name("Mike \u{2764}\u{fe0f}") == some("Mike \u{2764}\u{fe0f}")
