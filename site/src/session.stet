@@ -32,7 +32,9 @@ fn random_game() -> Game { Game(u32(Random.below(1_000_000_000))) }
 
 // Taking back one of these would let the player see the future and then change it, or would lose a
 // name that can't be given again.
-fn is_final(move: Move) -> Bool { move is :taste(_) | :cross(_, _) | :end_month | :rename(_, _) }
+fn is_final(move: Move) -> Bool {
+  move is :taste(_) | :cross(_, _) | :end_month | :rename(_, _)
+}
 
 // Returns false, having told the player why, if the move is refused.
 pub fn play(move: Move) -> ignorable Bool {

@@ -115,3 +115,12 @@ test "a dialog closes when another tab starts over" {
   for target in ["New game", "Start over"] { second.click(target) }
   expect first.count(css("dialog")) == 0
 }
+
+test "a question left open doesn't erase a game that another tab has begun since" {
+  first = open_after([])
+  second = open_tab("/")
+  first.click("New game")
+  for target in ["New game", "Start over", "Next month"] { second.click(target) }
+  first.click("Start over")
+  expect second.texts(css(".date")) == ["February, month 2 of 30"]
+}
