@@ -124,3 +124,14 @@ test "a question left open doesn't erase a game that another tab has begun since
   first.click("Start over")
   expect second.texts(css(".date")) == ["February, month 2 of 30"]
 }
+
+test "a yes that comes after another tab's move changes nothing, and the player is told" {
+  (question, yes) = each(("New game", "Start over"), ("Dig up", "Dig it up"))
+  first = open_after([])
+  first.click(question)
+  open_tab("/").click(each("Water bed 3", "Next month"))
+  before = first.stored(:local, "game")
+  first.click(yes)
+  expect first.is_visible("The garden has changed in another tab, so nothing was done.")
+  expect first.stored(:local, "game") == before
+}
