@@ -1,6 +1,7 @@
 // The game in progress, which is saved in the browser after every move.
 import storage
 import extra/undo
+import widgets/dialog
 import widgets/toasts
 
 import ./rules/blight { Blight }
@@ -46,6 +47,24 @@ pub fn play(move: Move) -> ignorable Bool {
 
   if is_final(move) { @history.clear() } else { @history.record(before) }
   true
+}
+
+// Asks before something is destroyed. A yes counts only for the garden that it was asked about.
+pub fn confirm(question: Str, detail: Str, accept: Str, decline: Str) -> Bool {
+  before = copy @game
+  is_sure = await dialog.confirm(
+    question,
+    detail: detail,
+    accept: accept,
+    decline: decline,
+    is_destructive: true,
+  )
+  if is_sure and @game != before {
+    toasts.show("The garden has changed in another tab, so nothing was done.", kind: :warning)
+    return false
+  }
+
+  is_sure
 }
 
 pub fn select(bed: BedId) { @selected_bed = bed }

@@ -1,6 +1,5 @@
 // The eight beds.
 import icons { Icon }
-import widgets/dialog
 
 import ../art/banana_plant { BananaPlant }
 import ../art/ground { Soil, Spade, Weeds }
@@ -44,12 +43,11 @@ view Buttons() {
 }
 
 fn offer_new_game() {
-  is_sure = await dialog.confirm(
+  is_sure = await session.confirm(
     "Start over in a new valley?",
     detail: "This garden and its varieties will be lost.",
     accept: "Start over",
     decline: "Keep playing",
-    is_destructive: true,
   )
   if is_sure { session.start_over() }
 }

@@ -1,6 +1,5 @@
 // All that's known of one plant, and what can be done with it.
 import icons { Icon }
-import widgets/dialog
 
 import ../rules/genetics { is_fertile }
 import ../rules/moves { BedId, Move }
@@ -71,14 +70,12 @@ view ShootButton(from: BedId) {
 action dig_up(bed: BedId) {
   skip if running
 
-  before = copy session.game
-  plant = before.plant_in(bed) else return
-  if before.plants_of(plant.variety) == 1 {
-    if not await confirm_loss(before.variety(plant.variety)) { return }
+  plant = session.game.plant_in(bed) else return
+  if session.game.plants_of(plant.variety) == 1 {
+    if not await confirm_loss(session.game.variety(plant.variety)) { return }
   }
 
-  // Another tab may have replanted the bed while the question was open.
-  if session.game == before { session.play(:dig_up(bed)) }
+  session.play(:dig_up(bed))
 }
 
 fn confirm_loss(variety: Variety) -> Bool {
@@ -90,11 +87,10 @@ fn confirm_loss(variety: Variety) -> Bool {
     "It has no seeds, so this variety ends here."
   }
 
-  await dialog.confirm(
+  await session.confirm(
     "Dig up your last {variety.name}?",
     detail: detail,
     accept: "Dig it up",
     decline: "Keep it",
-    is_destructive: true,
   )
 }
