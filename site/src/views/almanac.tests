@@ -1,0 +1,18 @@
+import test_tabs { BrowserTab, css }
+
+import ../helpers { open_after }
+
+with test_tabs
+
+// Opens a topic by the keyboard alone, along with anything that's folded away in it.
+fn open_topic(tab: BrowserTab, topic: Topic) {
+  tab.press_in(topic.label, "enter")
+  if tab.count(css(".almanac summary")) > 0 { tab.press_in(css(".almanac summary"), "enter") }
+}
+
+test "each month's takings can be read without a mouse" {
+  tab = open_after([:taste(0), :end_month, :taste(1), :sell(0, :mina), :sell(1, :ravi)])
+  open_topic(tab, :takings)
+  expect tab.is_visible("Month 1: 0 coins") and tab.is_visible("Month 2: 30 coins")
+  expect not tab.is_visible("Month 3: 0 coins")
+}
