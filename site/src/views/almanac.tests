@@ -1,6 +1,7 @@
 import test_tabs { BrowserTab, css }
 
-import ../helpers { open_after }
+import ../helpers { open_after, open_game }
+import ../rules/gardener { play_until }
 
 with test_tabs
 
@@ -15,4 +16,20 @@ test "each month's takings can be read without a mouse" {
   open_topic(tab, :takings)
   expect tab.is_visible("Month 1: 0 coins") and tab.is_visible("Month 2: 30 coins")
   expect not tab.is_visible("Month 3: 0 coins")
+}
+
+// Months 2 and 27 show every kind of weather between them.
+test "whatever a tooltip tells only the mouse is written in the almanac too" {
+  tab = open_game(play_until(1, :expects_both_blights, each(2, 27)))
+  var unwritten = "[data-tip]:not(button, a)"
+  for topic in Topic.all {
+    open_topic(tab, topic)
+    for line in tab.texts(css(".almanac li")) { unwritten += ":not([data-tip=\"{line}\"])" }
+  }
+
+  for topic in Topic.all {
+    open_topic(tab, topic)
+    expect tab.count(css("[data-tip]")) > 0
+    expect tab.count(css(unwritten)) == 0
+  }
 }
