@@ -2,7 +2,7 @@
 import widgets/tabs
 
 import ./guide { Guide }
-import ./takings { Takings }
+import ./takings { MonthlyFigures, Takings }
 import ./varieties { FamilyTrees, VarietyTable }
 
 table Topic | label: Str {
@@ -30,7 +30,10 @@ pub view Almanac() {
         :guide => <Guide/>
         :varieties => <VarietyTable/>
         :family => <FamilyTrees/>
-        :takings => <Takings/>
+        :takings => {
+          <Takings/>
+          <MonthlyFigures/>
+        }
       }
     </tabs.Panel>
   </section>

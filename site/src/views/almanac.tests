@@ -1,19 +1,13 @@
-import test_tabs { BrowserTab, css }
+import test_tabs { css }
 
 import ../helpers { open_after, open_game }
 import ../rules/gardener { play_until }
 
 with test_tabs
 
-// Opens a topic by the keyboard alone, along with anything that's folded away in it.
-fn open_topic(tab: BrowserTab, topic: Topic) {
-  tab.press_in(topic.label, "enter")
-  if tab.count(css(".almanac summary")) > 0 { tab.press_in(css(".almanac summary"), "enter") }
-}
-
 test "each month's takings can be read without a mouse" {
   tab = open_after([:taste(0), :end_month, :taste(1), :sell(0, :mina), :sell(1, :ravi)])
-  open_topic(tab, :takings)
+  tab.press_in("Takings", "enter")
   expect tab.is_visible("Month 1: 0 coins") and tab.is_visible("Month 2: 30 coins")
   expect not tab.is_visible("Month 3: 0 coins")
 }
@@ -23,12 +17,12 @@ test "whatever a tooltip tells only the mouse is written in the almanac too" {
   tab = open_game(play_until(1, :expects_both_blights, each(2, 27)))
   var unwritten = "[data-tip]:not(button, a)"
   for topic in Topic.all {
-    open_topic(tab, topic)
+    tab.press_in(topic.label, "enter")
     for line in tab.texts(css(".almanac li")) { unwritten += ":not([data-tip=\"{line}\"])" }
   }
 
   for topic in Topic.all {
-    open_topic(tab, topic)
+    tab.press_in(topic.label, "enter")
     expect tab.count(css("[data-tip]")) > 0
     expect tab.count(css(unwritten)) == 0
   }

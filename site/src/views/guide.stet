@@ -2,7 +2,7 @@
 import widgets/shortcuts
 
 import ../keys
-import ../rules/calendar { last_month }
+import ../rules/calendar { Weather, last_month }
 import ../rules/customers { coins_a_hand }
 import ../rules/game { cans_a_month }
 import ../rules/genetics { Genome, cross }
@@ -31,8 +31,11 @@ pub view Guide() {
         "A seedling fruits in three months and a side shoot in two, and each fruits again two months after you sell its bunch."
       </p>
       <p>
-        "A dry plant won't grow, cross or give a shoot. A fair month takes one drop from each bed, a hot one takes both, and rain fills them. You have {cans_a_month} cans a month, and each fills a bed."
+        "A dry plant won't grow, cross or give a shoot. You have {cans_a_month} cans a month, and each fills a bed."
       </p>
+      <ul>
+        for weather in Weather.all { <li>{weather.effect}</li> }
+      </ul>
     </article>
     <article>
       <h2>"Sell"</h2>

@@ -1,7 +1,7 @@
 // A bar chart of each month's sales, which marks where the blights began.
 import ../rules/accounts { takings_in }
 import ../rules/blight { blights_in }
-import ../rules/calendar { last_month }
+import ../rules/calendar { Month, last_month }
 import ../session
 
 // Four customers can't pay more than 240 coins in a month.
@@ -9,6 +9,10 @@ const scale_marks = [0, 80, 160, 240]
 
 fn across(month: Int) -> Int { 20 + month * 19 }
 fn down(coins: Int) -> F64 { 142.0 - F64(coins) / 2.0 }
+
+fn in_words(month: Month) -> Text {
+  "Month {month}: {takings_in(session.game.sales, month).with_noun("coin", "coins")}"
+}
 
 pub view Takings() {
   total = session.game.sales.sum(sale => sale.coins)
@@ -19,7 +23,7 @@ pub view Takings() {
         <path class="rule" d="M28 {down(coins)} H602"/>
         <text x="23" y={down(coins) + 3.5} text-anchor="end">"{coins}"</text>
       }
-      for month in 1..=last_month {
+      for month in 1..=session.game.month {
         coins = takings_in(session.game.sales, month)
         <rect
           class="month-{month}"
@@ -28,8 +32,10 @@ pub view Takings() {
           width="14"
           height={down(0) - down(coins)}
           rx="2"
-          data-tip="Month {month}: {coins.with_noun("coin", "coins")}"
+          data-tip={in_words(month)}
         />
+      }
+      for month in 1..=last_month {
         if month == 1 or month % 5 == 0 {
           <text x={across(month)} y="156" text-anchor="middle">"{month}"</text>
         }
@@ -43,4 +49,11 @@ pub view Takings() {
       "Coins taken each month: {total.with_commas()} in all, before spending."
     </figcaption>
   </figure>
+}
+
+// The chart's figures, for those who can't hover over its bars.
+pub view MonthlyFigures() {
+  <ul class="figures" aria-label="Each month's takings">
+    for month in 1..=session.game.month { <li>{in_words(month)}</li> }
+  </ul>
 }
