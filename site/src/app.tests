@@ -1,6 +1,6 @@
 import test_tabs { css }
 
-import ./helpers { open_game, select_bed }
+import ./helpers { first_harvest, open_after, open_game, select_bed }
 import ./rules/gardener { play_until }
 
 with test_tabs
@@ -12,6 +12,15 @@ test "a full garden fits a phone, where choosing a bed brings its buttons into v
   select_bed(tab, 1)
   buttons = tab.bounding_box(css(".moves"))
   expect buttons.y + buttons.height <= 780.0
+  tab.click("Cross")
+  expect not tab.overflows_horizontally(css("dialog"))
+}
+
+const widest_name = "WWWWWWWWWWWWWWWWWW"
+
+test "a long name doesn't push a partner's sets off a phone's screen" {
+  tab = open_after(first_harvest + [:rename(4, widest_name)])
+  tab.resize(360, 780)
   tab.click("Cross")
   expect not tab.overflows_horizontally(css("dialog"))
 }
