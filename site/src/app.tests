@@ -1,7 +1,8 @@
-import test_tabs { css }
+import test_tabs { BrowserTab, css }
 
 import ./helpers { first_harvest, open_after, open_game, select_bed }
 import ./rules/gardener { play_until }
+import ./rules/moves { Move }
 
 with test_tabs
 
@@ -23,6 +24,27 @@ test "a long name doesn't push a partner's sets off a phone's screen" {
   tab.resize(360, 780)
   tab.click("Cross")
   expect not tab.overflows_horizontally(css("dialog"))
+}
+
+fn expect_to_fit(tab: BrowserTab) {
+  expect not tab.overflows_horizontally(css("html"))
+  if tab.count(css("dialog")) > 0 { expect not tab.overflows_horizontally(css("dialog")) }
+}
+
+test "every screen that shows a name fits a phone, however long the names are" {
+  set_time_limit(2m)
+  sale: List<Move> = [:taste(4), :sell(4, :joseph), :dig_up(3)]
+  renames = List.filled_by(7, id => Move.rename(id, widest_name))
+  tab = open_after(first_harvest + sale + renames + List.filled(25, Move.end_month))
+  tab.resize(360, 780)
+  for target in [
+    "Cross", "Dig up", "Taste bed 1", "Seed tray (2)", css("#bed-6 .plot"), "Your varieties",
+    "Family trees", "Next month", "Count the coins",
+  ] {
+    tab.click(target)
+    expect_to_fit(tab)
+    tab.press("escape")
+  }
 }
 
 test "random presses don't break the page, early or late in a game" {
