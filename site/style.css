@@ -23,7 +23,11 @@
 
 body, .light { background: var(--parchment); color: var(--ink) }
 
-h2 { margin: 0; font: 700 1.55rem / 1.15 var(--font-heading); overflow-wrap: anywhere }
+/* These show the names that players give, which may have no space to wrap at. */
+.play, dialog { overflow-wrap: anywhere }
+dialog button { max-width: 100%; white-space: normal }
+
+h2 { margin: 0; font: 700 1.55rem / 1.15 var(--font-heading) }
 
 h3 {
   margin: 0;

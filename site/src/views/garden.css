@@ -55,7 +55,7 @@
   text-align: start;
 }
 
-.tag b { font-size: 0.85rem; overflow-wrap: anywhere }
+.tag b { font-size: 0.85rem }
 .tag small { color: var(--soft-ink); font-size: 0.75rem }
 .tag :global(.beads) { grid-area: 1 / 2 / 3; margin-inline-start: 0.5rem }
 .tag.ripe { background: #ffe58a }

@@ -63,7 +63,6 @@ q { font: italic 0.95rem / 1.15 var(--font-heading); quotes: none }
   font-size: 0.8rem;
   line-height: 1.25;
   text-align: center;
-  overflow-wrap: anywhere;
 }
 
 .sell:hover { background: var(--banana) }
