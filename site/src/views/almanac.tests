@@ -27,3 +27,10 @@ test "whatever a tooltip tells only the mouse is written in the almanac too" {
     expect tab.count(css(unwritten)) == 0
   }
 }
+
+test "the total taken includes what was spent on clearing two beds" {
+  game = play_until(1, :expects_both_blights, 12)
+  tab = open_game(game)
+  tab.click("Takings")
+  expect tab.is_visible("Coins taken each month: {game.coins + 160} in all, before spending.")
+}

@@ -86,3 +86,16 @@ test "digging up the last of a seedless variety warns that it ends there" {
   tab.click("Dig up")
   expect tab.is_visible("It has no seeds, so this variety ends here.")
 }
+
+test "digging up the last of an ancestor warns of its resistance" {
+  tab = open_after([])
+  tab.click("Dig up")
+  expect tab.has_text(css("dialog"), "It may hold a resistance that nothing else has.")
+}
+
+test "the panel says whether a plant has seeds and can breed" {
+  (bed, summary) = each((2, "4 sets: seedy, can breed"), (5, "3 sets: seedless, can't breed"))
+  tab = open_after(first_harvest)
+  select_bed(tab, bed)
+  expect tab.texts(css(".bed-panel .trait")) == [summary]
+}

@@ -1,6 +1,7 @@
 import test_tabs { css }
 
-import ../helpers { first_harvest, open_after }
+import ../helpers { first_harvest, open_after, open_game }
+import ../rules/gardener { play_until }
 import ../rules/moves { Move }
 
 with test_tabs
@@ -36,4 +37,10 @@ test "she finds gravel in a first bunch only if it has seeds" {
   tab = open_after(first_harvest + [:taste(bed)])
   expect tab.has_text(css(".advice"), "Sell the bunch")
   expect tab.has_text(css(".advice"), "gravel") == has_seeds
+}
+
+test "she names the ancestor that has the missing resistance" {
+  tab = open_game(play_until(0, :plants_only_clones, 10))
+  expect tab.has_text(css(".advice"), "the Moss set")
+  expect tab.has_text(css(".advice"), "sells Old Stony for 250")
 }

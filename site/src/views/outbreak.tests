@@ -38,6 +38,8 @@ test "Black Streak needs another ancestor" {
   select_bed(tab, 3)
   expect tab.texts(css(".bed-panel .trait"))
     == ["2 sets: seedy, can breed", "Resists Yellow Spot", "Catches Black Streak"]
+  expect tab.texts(css(".bed:has(.against-yellow) b")) == ["Old Stony"]
+  expect tab.texts(css(".bed:has(.against-black) b")) == ["Elephant Horn"]
   expect tab.count(css("#bed-3 .streak")) > 0 and tab.count(css("#bed-2 .streak")) == 0
 }
 

@@ -67,3 +67,10 @@ test "what was last typed is the name, however the tasting ends and whatever is 
   while way_out != :close_tab and not tab.is_disabled("Undo") { tab.click("Undo") }
   expect open_tab("/").texts(css("#bed-5 b")) == [name]
 }
+
+test "the note describes the flavor, and what the seeds cost" {
+  tab = open_after([])
+  tab.click("Taste bed 1")
+  expect tab.has_text(css(".note"), "As sweet and soft as custard.")
+  expect tab.has_text(css(".note"), "takes off up to 2 stars")
+}
