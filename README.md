@@ -17,6 +17,18 @@ It's written in Stet, whose pages are experimental. It has been tried only in Ch
     stet prove          # proves the claims
     stet release        # writes the site to site/dist
 
+## Open questions for the owner
+
+- **Should a save outlast a browser's crash?** A browser that's killed can lose its last minute of
+  moves. Stet's `:unsent` storage wouldn't, but existing saves would have to be moved to it.
+- **Should a variety be renamed later?** It can be named only while its one tasting is open.
+- **Should more steps ask first?** A cross replaces the tray's seedlings with only a line of warning,
+  Count the coins leaves ripe bunches unsold, and Play again drops the finished garden. None can be
+  undone.
+- **Should Leela give up on the forager sooner?** She suggests it until month 25, when only the best
+  of luck repays the fee.
+- **Does cheating matter?** An edited save can have up to 60 coins for each sale, whatever they paid.
+
 ## The rules that it keeps
 
 These are **proved** for every game and every move. Most of the claims are in
@@ -30,7 +42,7 @@ These are **proved** for every game and every move. Most of the claims are in
   by two throws of its own. A chance of resistance is the share of those that resist, to the nearest
   percent, so 0% and 100% always come true. A guess at a flavor is the rounded average of the sets.
 - **Planting** (planting.stet). A plant gets into a bed only as a seedling from the tray, as a side
-  shoot, or as a wild ancestor from the forager. A seedling keeps its sets and is planted only once,
+  shoot, or as a lost ancestor from the forager. A seedling keeps its sets and is planted only once,
   and a shoot has its parent's sets and its blight. So a variety with three sets spreads only by
   shoots, and is gone once its last plant is dug up. Only digging removes a plant.
 - **Blight** (sickness.stet). A plant gets a step sicker each month, up to three, just when a blight
@@ -45,15 +57,21 @@ These are **proved** for every game and every move. Most of the claims are in
   and changes only what it should of the beds, notebook, tray, coins, barrel and calendar. No
   variety's sets or parents ever change. A refused move changes nothing, no move panics, and your
   coins never go below zero.
+- **Refusals** (reasons.stet). The reason that's given for refusing a move is true. A cross asks for
+  water only if that's all it lacks, and the barrel has enough.
+- **Leela's advice** (advising.stet). She suggests breeding or planting only while it could bear
+  fruit by month 30, given parents that are ready. She sends you for a parent only up to month 25,
+  and only if none in a bed or the tray would do. She doesn't give up before month 26. She's right
+  about a first bunch's seeds, and about there being a seedless, resistant seedling in the tray.
 
-**The proofs stop** at `Game.play` and the functions that work out offers and forecasts. Undo and
-New game replace the whole game, so Undo can bring back a plant or return a seedling to the tray.
-The claims take the game's tables and its random numbers as given, and don't say which reason a
-refusal gives.
+**The proofs stop** at `Game.play` and the functions that work out offers, forecasts and advice.
+Undo and New game replace the whole game, so Undo can bring back a plant or return a seedling to the
+tray. The claims take the game's tables and its random numbers as given. They don't otherwise say
+which of several true reasons a refusal gives, so a side shoot may ask for water and then for a bed.
 
-A saved game is **checked when it's loaded**, and gives way to a new one if it has an altered
-ancestor, an impossible seedling, a planted variety in the tray, or more coins than that many sales
-could earn. An edit that passes those checks isn't noticed.
+A saved game is **checked when it's loaded**, and gives way to a new one if it has an ancestor with
+other sets, an impossible seedling, a planted variety in the tray, or more coins than that many
+sales could earn. An edit that passes those checks isn't noticed.
 
 These are **only tested**:
 
@@ -66,7 +84,8 @@ These are **only tested**:
   digging up the ancestors at once. One who keeps them buys it at least 12 times.
 - That a game reads back as it was saved, and that one from the first release still loads.
 - What the page shows and does, and that it doesn't panic. That includes drawing the right offer or
-  forecast, Leela's advice, the ending, Undo and playing in two tabs.
+  forecast, which advice Leela picks and her words for it, keeping a name, the ending, Undo and
+  playing in two tabs.
 
 ## Where the brief was silent
 
@@ -77,6 +96,8 @@ These are **only tested**:
   game to game. Blight shrinks a bunch and drought stops its growth, but neither kills a plant.
 - A forager sells back a lost ancestor for 250 coins.
 - Undo goes back as far as the last tasting, cross or change of month, and not past a reload.
+- A name is saved as it's typed, and Undo leaves it alone. A blank one keeps the made-up name.
+- Tabs share one game. A yes to a question does nothing if another tab has moved since it was asked.
 
 ## The code
 
@@ -91,4 +112,5 @@ These are **only tested**:
 The page uses Stet's look, icons, dialog, toasts, tabs, tooltips, shortcuts, data_table, tree_view
 and undo. It leaves out menus and combobox, since no choice has more than a dozen options and
 they're best seen side by side; sortable, since the beds' order doesn't matter; and panes and
-zoomable, since the garden scales with the window. It has no code or diffs to show.
+zoomable, since the garden scales with the window. It has no code or diffs to show. The months'
+takings are a plain list and not a data_table, so that all thirty fit under their chart.
