@@ -16,6 +16,7 @@ pub spec fn is_sound(game: Game, advice: Advice) -> Bool {
       could_repay_the_forager(game.month) and has_none_that_would_do(game, advice)
     // The rest would hold if she gave up at once.
     :wind_down => not could_repay_the_forager(game.month)
+    :farewell => game.is_over
     else => true
   }
 }
