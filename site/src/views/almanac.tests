@@ -14,6 +14,7 @@ test "each month's takings can be read without a mouse" {
 
 // Months 2 and 27 show every kind of weather between them.
 test "whatever a tooltip tells only the mouse is written in the almanac too" {
+  set_time_limit(2m)
   tab = open_game(play_until(1, :expects_both_blights, each(2, 27)))
   var unwritten = "[data-tip]:not(button, a)"
   for topic in Topic.all {

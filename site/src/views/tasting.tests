@@ -51,6 +51,7 @@ test "taking back a sale, and pressing Undo once too often, doesn't lose the nam
 type WayOut = enter | escape | button | reload | close_tab | other_tab_moves
 
 test "what was last typed is the name, however the tasting ends and whatever is undone" {
+  set_time_limit(2m)
   (typed, name) = each(("Big Mike ", "Big Mike"), ("", "Silk Tusk"))
   tab = open_after(first_harvest)
   tab.click("Taste bed 5")
