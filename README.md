@@ -17,18 +17,6 @@ It's written in Stet, whose pages are experimental. It has been tried only in Ch
     stet prove          # proves the claims
     stet release        # writes the site to site/dist
 
-## Open questions for the owner
-
-- **Should a save outlast a browser's crash?** A browser that's killed can lose its last minute of
-  moves. Stet's `:unsent` storage wouldn't, but existing saves would have to be moved to it.
-- **Should a variety be renamed later?** It can be named only while its one tasting is open.
-- **Should more steps ask first?** A cross replaces the tray's seedlings with only a line of warning,
-  Count the coins leaves ripe bunches unsold, and Play again drops the finished garden. None can be
-  undone.
-- **Should Leela give up on the forager sooner?** She suggests it until month 25, when only the best
-  of luck repays the fee.
-- **Does cheating matter?** An edited save can have up to 60 coins for each sale, whatever they paid.
-
 ## The rules that it keeps
 
 These are **proved** for every game and every move. Most of the claims are in
@@ -71,7 +59,7 @@ which of several true reasons a refusal gives, so a side shoot may ask for water
 
 A saved game is **checked when it's loaded**, and gives way to a new one if it has an ancestor with
 other sets, an impossible seedling, a planted variety in the tray, or more coins than that many
-sales could earn. An edit that passes those checks isn't noticed.
+sales could earn. An edit that passes those checks isn't noticed, since cheating doesn't matter.
 
 These are **only tested**:
 
@@ -91,12 +79,16 @@ These are **only tested**:
 
 - Sets are inherited whole. A flavor is their average, give or take a point that depends only on
   which sets they are. A variety has to be tasted before it's sold.
-- There's one cross a month. Its three seedlings wait in a tray until the next cross.
+- There's one cross a month. Its three seedlings wait in a tray until the next cross, which replaces
+  them without asking.
 - Blights arrive in months 10 and 19, and stay. One wild set resists each, and which one varies from
   game to game. Blight shrinks a bunch and drought stops its growth, but neither kills a plant.
 - A forager sells back a lost ancestor for 250 coins.
 - Undo goes back as far as the last tasting, cross or change of month, and not past a reload.
 - A name is saved as it's typed, and Undo leaves it alone. A blank one keeps the made-up name.
+  A variety is named only at its tasting.
+- Play again drops the finished garden without asking.
+- A browser that's killed may lose its last minute of moves.
 - Tabs share one game. A yes to a question does nothing if another tab has moved since it was asked.
 
 ## The code
