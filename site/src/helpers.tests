@@ -26,3 +26,7 @@ pub fn open_game(game: Game) -> BrowserTab {
 
 // The page numbers the beds from 1.
 pub fn select_bed(tab: BrowserTab, number: Int) { tab.click(css("#bed-{number} .plot")) }
+
+pub fn saved_game(tab: BrowserTab) -> Game {
+  json.decode<Game>(tab.stored(:local, "game") else panic("the game was saved"))
+}

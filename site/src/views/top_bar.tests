@@ -1,7 +1,8 @@
 import test_tabs { BrowserTab, css, wait }
 
-import ../helpers { open_after, open_game }
+import ../helpers { open_after, open_game, saved_game }
 import ../rules/gardener { play_until }
+import ../rules/moves { Move }
 
 with test_tabs
 
@@ -29,4 +30,47 @@ test "a double click in month 29 leaves the last month to be played" {
   tab.double_click("Next month")
   expect tab.count(css("dialog")) == 0
   expect date(tab) == "June, month 30 of 30" and tab.is_visible("Count the coins")
+}
+
+type Pointer = mouse | finger
+
+// Presses the spot where the month's button is, even if a dialog now covers it. The browser counts
+// each of these as a first click, as it does when the pointer has slipped a little.
+fn press_its_spot(tab: BrowserTab, pointer: Pointer) {
+  target = if tab.count(css("dialog")) > 0 { css("dialog") } else { css(".next") }
+  (button, frame) = (tab.bounding_box(css(".next")), tab.bounding_box(target))
+  (x, y) = (button.x + 20.0 - frame.x, button.y + 20.0 - frame.y)
+  match pointer {
+    :mouse => {
+      tab.point_at(target, x, y)
+      tab.pointer_down()
+      tab.pointer_up()
+    }
+    :finger => {
+      tab.finger_down(target, x, y)
+      tab.finger_up()
+    }
+  }
+}
+
+test "a double click does just what a single one does, in every kind of month" {
+  set_time_limit(2m)
+  (month, dialogs) = each((1, 0), (9, 1), (29, 0), (30, 1))
+  tab = open_after(List.filled(month - 1, Move.end_month))
+  tab.double_click(css(".next"))
+  expect saved_game(tab).month == min(month + 1, 30)
+  expect tab.count(css("dialog")) == dialogs
+}
+
+test "two clicks or taps in under half a second are one press, whatever the first one opens" {
+  set_time_limit(2m)
+  (months_ended, dialogs) = each((0, 0), (8, 1), (28, 0), (29, 1), (30, 1))
+  pointer = each(Pointer.all)
+  tab = open_after(List.filled(months_ended, Move.end_month))
+  press_its_spot(tab, pointer)
+  after_one = saved_game(tab)
+  wait(499ms)
+  press_its_spot(tab, pointer)
+  expect after_one.month == min(months_ended + 2, 30) and saved_game(tab) == after_one
+  expect tab.count(css("dialog")) == dialogs
 }
