@@ -72,8 +72,8 @@ These are **only tested**:
   digging up the ancestors at once. One who keeps them buys it at least 12 times.
 - That a game reads back as it was saved, and that one from the first release still loads.
 - What the page shows and does, and that it doesn't panic. That includes drawing the right offer or
-  forecast, which advice Leela picks and her words for it, keeping a name, the ending, Undo and
-  playing in two tabs.
+  forecast, which advice Leela picks and her words for it, keeping a name, the ending, Undo,
+  double presses and playing in two tabs.
 
 ## Where the brief was silent
 
@@ -89,6 +89,9 @@ These are **only tested**:
   A variety is named only at its tasting.
 - Play again drops the finished garden without asking.
 - A browser that's killed may lose its last minute of moves.
+- A click or tap on the month's button that comes less than half a second after the one before is
+  part of the same press. It does nothing, even to a dialog that the first one opened. Each separate
+  press of a key counts.
 - Tabs share one game. A yes to a question does nothing if another tab has moved since it was asked.
 
 ## The code

@@ -1,4 +1,4 @@
-import test_tabs { css }
+import test_tabs { css, wait }
 
 import ../helpers { first_harvest, open_after, open_game }
 import ../rules/gardener { play_until }
@@ -20,6 +20,7 @@ test "doing just what Leela says leads to a seedless banana" {
 
   for (words, targets) in lessons {
     expect tab.has_text(css(".advice"), words)
+    wait(1s)
     for target in targets { tab.click(target) }
   }
 

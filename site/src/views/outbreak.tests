@@ -1,4 +1,4 @@
-import test_tabs { css }
+import test_tabs { css, wait }
 
 import ../helpers { open_after, select_bed }
 import ../rules/moves { Move }
@@ -9,6 +9,7 @@ test "a blight is rumored three months ahead, but its shield stays secret" {
   tab = open_after(List.filled(5, Move.end_month))
   expect tab.count(css(".rumor")) == 0
   for distance in ["3 months", "2 months", "1 month"] {
+    wait(1s)
     tab.click("Next month")
     expect tab.texts(css(".rumor")) == ["Yellow Spot is {distance} away"]
     expect tab.count(css(".shield")) == 0

@@ -1,6 +1,7 @@
 // The title, the calendar and the savings.
 import icons { Icon }
 
+import ../double_press
 import ../rules/calendar { Weather, last_month, month_name, weather_in }
 import ../rules/market { land_price }
 import ../session
@@ -17,7 +18,7 @@ pub view TopBar() {
         value={session.game.coins}
       ></progress>
     </div>
-    <button class="next" on.click={session.end_month()}>
+    <button class="next" on.click={if double_press.accept(event) { session.end_month() }}>
       {next_step()} <Icon name={icons.arrow_right}/>
     </button>
   </header>

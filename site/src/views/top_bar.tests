@@ -74,3 +74,36 @@ test "two clicks or taps in under half a second are one press, whatever the firs
   expect after_one.month == min(months_ended + 2, 30) and saved_game(tab) == after_one
   expect tab.count(css("dialog")) == dialogs
 }
+
+test "half a second is counted from the latest click, even one that was ignored" {
+  tab = open_after([])
+  for (gap, month) in [(0ms, 2), (499ms, 2), (499ms, 2), (500ms, 3), (1s, 4), (1ms, 4)] {
+    wait(gap)
+    tab.click("Next month")
+    expect saved_game(tab).month == month
+  }
+}
+
+test "each press of a key counts, even just after a click" {
+  key = each("n", "enter", "space")
+  tab = open_after([])
+  tab.click("Next month")
+  for _ in 0..2 { tab.press(key) }
+  expect date(tab) == "April, month 4 of 30"
+}
+
+test "after a double press, Escape or a later click outside still closes the ending" {
+  set_time_limit(2m)
+  pointer = each(Pointer.all)
+  tab = open_after(List.filled(30, Move.end_month))
+  for _ in 0..2 { press_its_spot(tab, pointer) }
+  expect tab.count(css("dialog")) == 1
+  if each(true, false) {
+    tab.press("escape")
+  } else {
+    wait(1s)
+    press_its_spot(tab, pointer)
+  }
+
+  expect tab.count(css("dialog")) == 0
+}
