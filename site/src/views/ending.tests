@@ -1,7 +1,7 @@
 import json
-import test_tabs { css }
+import test_tabs { css, wait }
 
-import ../helpers { open_after, open_game }
+import ../helpers { open_after, open_game, saved_game }
 import ../rules/game { Game }
 import ../rules/gardener { play_until }
 import ../rules/moves { Move }
@@ -46,4 +46,35 @@ test "the crowd cheers for 1,500 coins, and not for 1,499" with test_tabs {
   tab = open_game(json.decode<Game>(saved))
   tab.click("Count the coins")
   expect tab.has_text(css(".verdict"), verdict) and tab.count(css(".cheering")) == crowds
+}
+
+test "Count the coins asks before it throws away two bunches that would win" with test_tabs {
+  game = play_until(11, :expects_both_blights, 30)
+  tab = open_game(game)
+  tab.click("Count the coins")
+  expect tab.is_visible("2 bunches could still be sold.")
+  tab.click("Keep selling")
+  expect saved_game(tab) == game
+  for (buyer, coins) in [("tomas", "1,516"), ("ravi", "1,540")] {
+    wait(1s)
+    tab.click(css("#buyer-{buyer} .sell"))
+    expect tab.texts(css(".savings b")) == [coins]
+  }
+
+  tab.click("Count the coins")
+  expect tab.texts(css(".verdict > *"))
+    == ["The land is yours", "You saved 1,540 of the 1,500 coins, with 40 to spare."]
+}
+
+test "N asks about untasted bunches too, and a yes sells none of them" with test_tabs {
+  tab = open_after(List.filled(29, Move.end_month))
+  before = saved_game(tab)
+  tab.press("n")
+  expect tab.is_visible("4 bunches could still be sold.")
+  tab.press("escape")
+  expect saved_game(tab) == before and tab.count(css("dialog")) == 0
+  tab.press("n")
+  tab.click("End the game")
+  expect tab.is_visible("You saved 0 of the 1,500 coins, and fell 1,500 short.")
+  expect saved_game(tab).is_over and saved_game(tab).beds == before.beds
 }
