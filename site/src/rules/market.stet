@@ -1,4 +1,5 @@
 // What the bunches in a garden would fetch, and what the player is saving up for.
+import ./calendar { last_month }
 import ./customers { Customer, Stars }
 import ./game { Game }
 import ./moves { BedId, every_bed }
@@ -32,4 +33,12 @@ pub fn best_offer(game: Game, customer: Customer) -> Offer? {
 
   prove every bed: BedId { every_bed[bed] == bed }
   every_bed.filter_map(bed => offer_for(game, bed, customer)).max_by(offer => offer.coins)
+}
+
+// How many bunches could still be sold, and never will be if this month is ended now.
+pub fn bunches_at_stake(game: Game) -> Int {
+  if game.month < last_month or game.is_over { return 0 }
+  ripe = game.beds.count(bed => bed is :planted(plant) and plant.stage == :ripe)
+  waiting = game.customers().count(customer => game.sale_to(customer) is none)
+  min(ripe, waiting)
 }

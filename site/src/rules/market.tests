@@ -25,3 +25,22 @@ test "keeping the ancestors usually pays for the land, and can in every valley" 
   expect has_won.count(it => it) >= 12
   for valley in 0..8 { expect has_won[valley] or has_won[valley + 8] }
 }
+
+test "as many bunches are at stake in month 30 as can then be sold" (seed: u32, dug: List<BedId>) {
+  var game = play_until(seed, :plants_only_clones, 27)
+  while game.month < 30 { game.play(:end_month) }
+  for bed in dug {
+    if game.plant_in(bed) is not none { game.play(:dig_up(bed)) }
+  }
+
+  var left = bunches_at_stake(game)
+  for bed in every_bed {
+    if game.refusal(:taste(bed)) is none { game.play(:taste(bed)) }
+    buyer = Customer.all.first_where(one => game.refusal(:sell(bed, one)) is none) else continue
+    game.play(:sell(bed, buyer))
+    left -= 1
+    expect bunches_at_stake(game) == left
+  }
+
+  expect left == 0
+}

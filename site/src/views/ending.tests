@@ -1,5 +1,5 @@
 import json
-import test_tabs { css, wait }
+import test_tabs { css, open_tab, wait }
 
 import ../helpers { open_after, open_game, saved_game }
 import ../rules/game { Game }
@@ -77,4 +77,67 @@ test "N asks about untasted bunches too, and a yes sells none of them" with test
   tab.click("End the game")
   expect tab.is_visible("You saved 0 of the 1,500 coins, and fell 1,500 short.")
   expect saved_game(tab).is_over and saved_game(tab).beds == before.beds
+}
+
+test "the question counts the ripe bunches or the waiting customers, whichever are fewer"
+    with test_tabs {
+  (dug, sold, asked) = each<(Int, Int, Text?)>(
+    (0, 0, "4 bunches"),
+    (0, 3, "1 bunch"),
+    (0, 4, none),
+    (3, 0, "3 bunches"),
+    (4, 1, "1 bunch"),
+    (4, 2, none),
+    (6, 0, none),
+  )
+
+  // Six bunches are ripe, for four customers.
+  var game = Game(0)
+  shoots: List<Move> = [:plant_shoot(0, 4), :plant_shoot(1, 5)]
+  for move in shoots + List.filled(29, Move.end_month) { game.play(move) }
+  for bed in 6 - dug..6 { game.play(:dig_up(bed)) }
+  for bed in 0..sold {
+    game.play(:taste(bed))
+    game.play(:sell(bed, game.customers()[bed]))
+  }
+
+  tab = open_game(game)
+  if each(true, false) { tab.click("Count the coins") } else { tab.press("n") }
+  if asked is some(bunches) {
+    expect tab.is_visible("{bunches} could still be sold.") and saved_game(tab) == game
+  } else {
+    expect tab.is_visible("The land goes to someone else") and saved_game(tab).is_over
+  }
+}
+
+test "months 1 to 29 end without a question, though bunches are ripe" with test_tabs {
+  tab = open_after([])
+  for month in 2..=30 {
+    tab.press("n")
+    expect saved_game(tab).month == month
+    if month is 10 | 19 { tab.click("See the damage") }
+  }
+}
+
+test "a yes doesn't end a game that another tab has moved in" with test_tabs {
+  tab = open_after(List.filled(29, Move.end_month))
+  tab.click("Count the coins")
+  open_tab("/").click("Taste bed 1")
+  before = saved_game(tab)
+  tab.click("End the game")
+  expect tab.is_visible("The garden has changed in another tab, so nothing was done.")
+  expect saved_game(tab) == before
+}
+
+test "a tab that slept through another's moves still asks, and its stale yes does nothing"
+    with test_tabs {
+  tab = open_game(play_until(11, :expects_both_blights, 29))
+  var game = play_until(11, :expects_both_blights, 30)
+  tab.store(:local, "game", json.encode(game), is_heard: false)
+  tab.click("Next month")
+  expect tab.is_visible("2 bunches could still be sold.")
+  game.play(:dig_up(0))
+  tab.store(:local, "game", json.encode(game), is_heard: false)
+  tab.click("End the game")
+  expect saved_game(tab) == game
 }

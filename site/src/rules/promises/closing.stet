@@ -1,0 +1,31 @@
+// When the end of the game would waste a bunch. app.stet claims that the page then asks first.
+import ../customers { Customer }
+import ../game { Game }
+import ../market { bunches_at_stake }
+import ../moves { BedId, Move }
+import ./changes { the_months_allowances_last_until_its_end }
+import ./permission { a_move_is_accepted_just_when_it_is_allowed, is_ripe, is_waiting }
+import ./trial { after }
+
+pub proof fn a_bunch_is_at_stake_just_when_it_has_a_last_buyer(game: Game) {
+  spec has_bunch = any bed: BedId {
+    is_ripe(game, bed, is_tasted: true) or is_ripe(game, bed, is_tasted: false)
+  }
+
+  spec has_buyer = any customer: Customer { is_waiting(game, customer) }
+  claim (bunches_at_stake(game) > 0)
+    == (game.month == 30 and not game.is_over and has_bunch and has_buyer)
+}
+
+// With nothing at stake, no move ends the game while a sale could be made, even after a tasting.
+pub proof fn no_sale_is_lost_unnoticed(game: Game, move: Move, bed: BedId, customer: Customer) {
+  require bunches_at_stake(game) == 0
+  require after(game, move) is some(ended) and ended.is_over
+
+  spec tasted = after(game, :taste(bed)) else game
+  claim after(tasted, :sell(bed, customer)) is none
+
+  the_months_allowances_last_until_its_end(game, move)
+  a_bunch_is_at_stake_just_when_it_has_a_last_buyer(game)
+  a_move_is_accepted_just_when_it_is_allowed(tasted, :sell(bed, customer))
+}
