@@ -47,12 +47,17 @@ These are **proved** for every game and every move. Most of the claims are in
   coins never go below zero.
 - **Refusals** (reasons.stet). The reason that's given for refusing a move is true. A cross asks for
   water only if that's all it lacks, and the barrel has enough.
+- **The last month** (closing.stet, and app.stet). A bunch is at stake just when it's month 30, one
+  is ripe, and a customer is waiting. With none at stake, the game can't end while a sale is
+  possible, even after a tasting. No button or key ends a month until it has found none at stake,
+  or you've said yes. That it looks at the newest save, and the number it shows, are only tested.
 - **Leela's advice** (advising.stet). She suggests breeding or planting only while it could bear
   fruit by month 30, given parents that are ready. She sends you for a parent only up to month 25,
   and only if none in a bed or the tray would do. She doesn't give up before month 26. She's right
   about a first bunch's seeds, and about there being a seedless, resistant seedling in the tray.
 
-**The proofs stop** at `Game.play` and the functions that work out offers, forecasts and advice.
+Apart from that one claim about the page, **the proofs stop** at `Game.play` and the functions that
+work out offers, forecasts, advice and the bunches at stake.
 Undo and New game replace the whole game, so Undo can bring back a plant or return a seedling to the
 tray. The claims take the game's tables and its random numbers as given. They don't otherwise say
 which of several true reasons a refusal gives, so a side shoot may ask for water and then for a bed.
@@ -92,6 +97,8 @@ These are **only tested**:
 - A click or tap on the month's button that comes less than half a second after the one before is
   part of the same press. It does nothing, even to a dialog that the first one opened. Each separate
   press of a key counts.
+- Ending month 30 asks first just when a bunch is ripe, tasted or not, and a customer is waiting. It
+  says how many could still be sold, which is the fewer of the two. A yes sells nothing.
 - Tabs share one game. A yes to a question does nothing if another tab has moved since it was asked.
 
 ## The code

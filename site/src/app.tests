@@ -1,4 +1,4 @@
-import test_tabs { BrowserTab, css }
+import test_tabs { BrowserTab, css, wait }
 
 import ./helpers { first_harvest, open_after, open_game, select_bed }
 import ./rules/gardener { play_until }
@@ -39,12 +39,20 @@ test "every screen that shows a name fits a phone, however long the names are" {
   tab.resize(360, 780)
   for target in [
     "Cross", "Dig up", "Taste bed 1", "Seed tray (2)", css("#bed-6 .plot"), "Your varieties",
-    "Family trees", "Next month", "Count the coins",
+    "Family trees", "Next month",
   ] {
     tab.click(target)
     expect_to_fit(tab)
     tab.press("escape")
   }
+
+  wait(1s)
+  for target in ["Count the coins", "End the game"] {
+    tab.click(target)
+    expect_to_fit(tab)
+  }
+
+  expect tab.has_text(css(".best-seller"), widest_name)
 }
 
 test "random presses don't break the page, early or late in a game" {

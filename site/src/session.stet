@@ -6,6 +6,7 @@ import widgets/toasts
 
 import ./rules/blight { Blight }
 import ./rules/game { Game }
+import ./rules/market { bunches_at_stake }
 import ./rules/moves { BedId, Move }
 import ./rules/notebook { VarietyId }
 
@@ -59,6 +60,7 @@ pub fn confirm(question: Str, detail: Str, accept: Str, decline: Str) -> Bool {
     decline: decline,
     is_destructive: true,
   )
+  @saved.read_again()
   if is_sure and @game != before {
     toasts.show("The garden has changed in another tab, so nothing was done.", kind: :warning)
     return false
@@ -84,7 +86,22 @@ pub fn cross(mother: BedId, father: BedId) {
 }
 
 // Once the game is over, this just shows its ending again.
-pub fn end_month() {
+pub action end_month() {
+  skip if running
+
+  // A move is made on the newest save, which this tab may not have heard of.
+  @saved.read_again()
+  bunches = bunches_at_stake(@game)
+  if bunches > 0 {
+    is_sure = await confirm(
+      "End the game now?",
+      detail: "{bunches.with_noun("bunch", "bunches")} could still be sold.",
+      accept: "End the game",
+      decline: "Keep selling",
+    )
+    if not is_sure { return }
+  }
+
   if not @game.is_over { play(:end_month) }
   if @game.is_over { show(:ending) }
   for blight in Blight.all {

@@ -15,6 +15,7 @@ test "a poor game ends short, with its sales charted, and nothing more can be do
   sales: List<Move> = [:taste(0), :end_month, :taste(1), :sell(0, :mina), :sell(1, :ravi)]
   tab = open_after(sales + List.filled(28, Move.end_month))
   tab.click("Count the coins")
+  tab.click("End the game")
   expect tab.texts(css(".verdict > *"))
     == ["The land goes to someone else", "You saved 30 of the 1,500 coins, and fell 1,470 short."]
   expect tab.texts(css(".best-seller b, .story"))
@@ -32,6 +33,7 @@ test "a poor game ends short, with its sales charted, and nothing more can be do
 test "a good game buys the land, and another can begin" with test_tabs {
   tab = open_game(play_until(1, :expects_both_blights, 30))
   tab.click("Count the coins")
+  tab.click("End the game")
   expect tab.is_visible("The land is yours")
   expect tab.has_text(css(".story"), "and will never have a seedling of its own.")
   tab.click("Play again")
@@ -45,6 +47,7 @@ test "the crowd cheers for 1,500 coins, and not for 1,499" with test_tabs {
   saved = json.encode(game).replace("\"coins\":{game.coins},", "\"coins\":{coins},")
   tab = open_game(json.decode<Game>(saved))
   tab.click("Count the coins")
+  tab.click("End the game")
   expect tab.has_text(css(".verdict"), verdict) and tab.count(css(".cheering")) == crowds
 }
 

@@ -107,3 +107,10 @@ test "after a double press, Escape or a later click outside still closes the end
 
   expect tab.count(css("dialog")) == 0
 }
+
+test "a double click on the last yes leaves the ending open" {
+  tab = open_after(List.filled(29, Move.end_month))
+  tab.press("n")
+  tab.double_click("End the game")
+  expect tab.is_visible("The land goes to someone else")
+}
