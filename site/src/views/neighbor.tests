@@ -45,3 +45,31 @@ test "she names the ancestor that has the missing resistance" {
   expect tab.has_text(css(".advice"), "the Moss set")
   expect tab.has_text(css(".advice"), "sells Old Stony for 250")
 }
+
+test "she names the forager up to month 21, and then says that the fee is unlikely to pay" {
+  lost: List<Move> = [:taste(0), :sell(0, :farid), :dig_up(2)]
+  tab = open_after(lost + List.filled(20, Move.end_month))
+  expect tab.has_text(css(".advice"), "the forager sells Old Stony for 250")
+  for _ in 22..=25 {
+    tab.press("n")
+    expect tab.texts(css(".advice"))
+      == ["The forager's fee is unlikely to pay this late. Sell what you have."]
+  }
+
+  for _ in 26..=30 {
+    tab.press("n")
+    expect tab.texts(css(".advice"))
+      == ["It's too late to breed a new crop. Sell every bunch you can."]
+  }
+}
+
+test "she still names a free parent in the tray in months 22 to 25" {
+  bred: List<Move> = [:taste(0), :sell(0, :farid), :water(2), :cross(0, 2), :dig_up(2)]
+  tab = open_after(bred + List.filled(21, Move.end_month))
+  for _ in 22..=25 {
+    expect tab.has_text(css(".advice"), "Sunday Parrot, in your seed tray, is the parent")
+    tab.press("n")
+  }
+
+  expect tab.has_text(css(".advice"), "It's too late to breed a new crop.")
+}
