@@ -12,8 +12,9 @@ pub spec fn is_sound(game: Game, advice: Advice) -> Bool {
     :sell_first(has_seeds) => any bed: BedId { is_for_sale(game, bed, has_seeds) }
     :plant_seedling => any id in game.tray { is_a_crop(game, game.variety(id).genome) }
     :plant_parent(id) => game.tray.has(id) and game.variety(id).genome.size != 3
-    :recover(_) | :find_a_parent(_) =>
-      could_repay_the_forager(game.month) and has_none_that_would_do(game, advice)
+    :recover(_) | :find_a_parent(_) => game.month <= 21
+      and could_repay_the_forager(game.month)
+      and has_none_that_would_do(game, advice)
     // The rest would hold if she gave up at once.
     :wind_down => not could_repay_the_forager(game.month)
     :farewell => game.is_over
