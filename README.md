@@ -52,9 +52,11 @@ These are **proved** for every game and every move. Most of the claims are in
   possible, even after a tasting. No button or key ends a month until it has found none at stake,
   or you've said yes. That it looks at the newest save, and the number it shows, are only tested.
 - **Leela's advice** (advising.stet). She suggests breeding or planting only while it could bear
-  fruit by month 30, given parents that are ready. She sends you for a parent only up to month 25,
-  and only if none in a bed or the tray would do. She doesn't give up before month 26. She's right
-  about a first bunch's seeds, and about there being a seedless, resistant seedling in the tray.
+  fruit by month 30, given parents that are ready. She sends you to the forager only up to month 21,
+  and only if no parent in a bed or the tray would do. She says that the fee is unlikely to pay only
+  in months 22 to 25, on the same condition. She names a parent in the tray only up to month 25, and
+  doesn't say that it's too late to breed before month 26. She's right about a first bunch's seeds,
+  and about there being a seedless, resistant seedling in the tray.
 
 Apart from that one claim about the page, **the proofs stop** at `Game.play` and the functions that
 work out offers, forecasts, advice and the bunches at stake.

@@ -15,6 +15,9 @@ const last_month_to_sow = last_month - Stage.seedling.months_to_fruit
 // couldn't have enough of them to repay its fee.
 const last_month_for_a_new_parent = last_month_to_sow - 2
 
+// After this, it takes unusual luck to earn the forager's fee back.
+const last_month_for_the_forager = 21
+
 pub type Advice =
   | taste_first
   | sell_first(has_seeds: Bool)
@@ -25,6 +28,7 @@ pub type Advice =
   | plant_parent(VarietyId)
   | breed_resistance
   | recover(ChromosomeSet)
+  | skip_the_forager
   | beware(Blight)
   | water
   | wait
@@ -109,5 +113,5 @@ fn instead_of_buying(game: Game, would_do: fn(Genome) -> Bool) -> Advice? {
     if is_fertile(genome) and would_do(genome) { return :plant_parent(id) }
   }
 
-  none
+  if game.month > last_month_for_the_forager { :skip_the_forager } else { none }
 }

@@ -27,8 +27,9 @@ test "she gives up on breeding once a seedling couldn't fruit in time" {
 }
 
 // An ancestor bought in month 26 has time for three seedlings, with one bunch each: 180 coins.
-test "she doesn't send you to the forager once the fee can't be earned back" {
-  expect advise(play_until(0, :plants_only_clones, 25)) == :recover(:moss)
+test "she doesn't send you to the forager once the fee is unlikely to be earned back" {
+  expect advise(play_until(0, :plants_only_clones, 21)) == :recover(:moss)
+  expect advise(play_until(0, :plants_only_clones, each(22..=25))) == :skip_the_forager
   expect advise(play_until(0, :plants_only_clones, each(26, 27))) == :wind_down
 }
 
@@ -42,6 +43,12 @@ fn advice_after(moves: [Move]) -> Advice {
 
 test "she notices when there's no parent with four sets" {
   expect advice_after([:dig_up(1), :dig_up(3)]) == :find_a_parent(4)
+}
+
+test "she advises against the fee when every parent with two sets, or with four, is gone" {
+  dug = each<List<Move>>([:dig_up(0), :dig_up(2)], [:dig_up(1), :dig_up(3)])
+  month = each(22..=25)
+  expect advice_after(dug + List.filled(month - 1, Move.end_month)) == :skip_the_forager
 }
 
 test "she asks for water only while there's some in the barrel" {

@@ -1,5 +1,6 @@
 // Leela's advice can be trusted.
 import ../advice { Advice, advise }
+import ../blight { Blight }
 import ../game { Game }
 import ../genetics { Genome }
 import ../moves { BedId }
@@ -15,6 +16,7 @@ pub spec fn is_sound(game: Game, advice: Advice) -> Bool {
     :recover(_) | :find_a_parent(_) => game.month <= 21
       and could_repay_the_forager(game.month)
       and has_none_that_would_do(game, advice)
+    :skip_the_forager => 22 <= game.month <= 25 and lacks_a_parent(game)
     // The rest would hold if she gave up at once.
     :wind_down => not could_repay_the_forager(game.month)
     :farewell => game.is_over
@@ -29,7 +31,8 @@ spec fn months_to_a_harvest(advice: Advice) -> Int {
     :plant_seedling | :cross | :breed_resistance => 3
     :cross_next_month | :recover(_) | :find_a_parent(_) => 4
     :plant_parent(_) => 5
-    :taste_first | :sell_first(_) | :beware(_) | :water | :wait | :wind_down | :farewell | :chat =>
+    :skip_the_forager | :wind_down | :farewell => 0
+    :taste_first | :sell_first(_) | :beware(_) | :water | :wait | :chat =>
       0
   }
 }
@@ -48,6 +51,14 @@ spec fn is_a_crop(game: Game, sets: Genome) -> Bool {
 // A bought ancestor can be crossed from next month until month 27, for three seedlings each time.
 // This counts the first bunch of each, at the top price.
 spec fn could_repay_the_forager(month: Int) -> Bool { (27 - month) * 3 * 60 > 250 }
+
+spec fn lacks_a_parent(game: Game) -> Bool {
+  has_none_that_would_do(game, :find_a_parent(2))
+    or has_none_that_would_do(game, :find_a_parent(4))
+    or any blight: Blight {
+      blight.arrives <= game.month and has_none_that_would_do(game, :recover(game.valley().shield(blight)))
+    }
+}
 
 spec fn has_none_that_would_do(game: Game, advice: Advice) -> Bool {
   every id in game.tray { not would_do(game.variety(id).genome, advice) } and every bed: BedId {
