@@ -1,6 +1,7 @@
 import json
 import test_tabs { BrowserTab, css, open_blank_tab }
 
+import ./rules/blight { Blight }
 import ./rules/game { Game }
 import ./rules/moves { Move }
 
@@ -29,4 +30,21 @@ pub fn select_bed(tab: BrowserTab, number: Int) { tab.click(css("#bed-{number} .
 
 pub fn saved_game(tab: BrowserTab) -> Game {
   json.decode<Game>(tab.stored(:local, "game") else panic("the game was saved"))
+}
+
+// Reads the one row of beads inside an element, as "Stone, Moss (Yellow Spot)" if Moss has that
+// shield. The letters that are drawn have to agree with what a screen reader is told.
+pub fn beads_in(tab: BrowserTab, selector: Str) -> Text {
+  label = tab.name_of(css("{selector} .beads"))
+  sets = (label.cut_text(": ").1 else panic("the label lists the sets")).split_text(", ").list()
+  expect tab.texts(css("{selector} .bead")).join("") == sets.map(set => set[..1]).join("")
+
+  var beads = List<Text>()
+  for i, set in sets {
+    bead = "{selector} .bead:nth-child({i + 1})"
+    shields = Blight.all.filter(blight => tab.count(css("{bead} .against-{blight.name}")) > 0)
+    beads.push(set + shields.map(blight => " ({blight.label})").join(""))
+  }
+
+  beads.join(", ")
 }

@@ -1,6 +1,6 @@
-import test_tabs { css }
+import test_tabs { BrowserTab, css }
 
-import ../helpers { first_harvest, open_after, open_game, select_bed }
+import ../helpers { beads_in, first_harvest, open_after, open_game, select_bed }
 import ../rules/game { Game }
 import ../rules/gardener { play_until }
 import ../rules/moves { Move }
@@ -98,4 +98,31 @@ test "the panel says whether a plant has seeds and can breed" {
   tab = open_after(first_harvest)
   select_bed(tab, bed)
   expect tab.texts(css(".bed-panel .trait")) == [summary]
+}
+
+fn beads_on(tab: BrowserTab, button: Str) -> Text { beads_in(tab, ".move[aria-label='{button}']") }
+
+test "each seedling is offered with its own sets, and their shields once they're known" {
+  (month, clay) = each((1, "Clay"), (19, "Clay (Black Streak)"))
+  tab = open_after([Move.cross(0, 1)] + List.filled(month - 1, Move.end_month))
+  select_bed(tab, 5)
+  expect beads_on(tab, "Plant Silk Tusk") == "Nectar, Flour, {clay}"
+  expect beads_on(tab, "Plant Sunday Parrot") == "Nectar, Flour, Yam"
+  expect beads_on(tab, "Plant Temple Lantern") == "Honey, Flour, Butter"
+}
+
+test "the forager offers each lost ancestor with its own sets and shields" {
+  tab = open_after([Move.dig_up(1), :dig_up(2)] + List.filled(18, Move.end_month))
+  select_bed(tab, 5)
+  expect beads_on(tab, "Buy Old Stony for 250") == "Stone, Moss (Yellow Spot)"
+  expect beads_on(tab, "Buy Elephant Horn for 250") == "Flour, Butter, Yam, Clay (Black Streak)"
+}
+
+test "each side shoot is offered with its parent's sets and shields" {
+  tab = open_after(List.filled(18, Move.end_month))
+  select_bed(tab, 5)
+  expect beads_on(tab, "Copy Honey Finger") == "Honey, Nectar"
+  expect beads_on(tab, "Copy Elephant Horn") == "Flour, Butter, Yam, Clay (Black Streak)"
+  expect beads_on(tab, "Copy Old Stony") == "Stone, Moss (Yellow Spot)"
+  expect beads_on(tab, "Copy Red Aunty") == "Toffee, Plum, Lime, Reed"
 }

@@ -1,6 +1,6 @@
 import test_tabs { css }
 
-import ../helpers { first_harvest, open_after, select_bed }
+import ../helpers { beads_in, first_harvest, open_after, select_bed }
 import ../rules/moves { Move }
 
 with test_tabs
@@ -88,4 +88,24 @@ test "the last can isn't asked for when both parents are dry" {
     == ["It needs more water than the barrel has.", "Pollinate", "Not now"]
   tab.click(css("#partner-4"))
   expect tab.texts(css(".dialog-buttons button")) == ["Water Honey Finger", "Pollinate", "Not now"]
+}
+
+test "each partner is shown with its own sets, and their shields once they're known" {
+  (month, moss, clay) = each(
+    (1, "Moss", "Clay"),
+    (10, "Moss (Yellow Spot)", "Clay"),
+    (19, "Moss (Yellow Spot)", "Clay (Black Streak)"),
+  )
+  tab = open_after(List.filled(month - 1, Move.end_month))
+  tab.click("Cross")
+  expect tab.texts(css(".partner b")) == ["Elephant Horn", "Old Stony", "Red Aunty"]
+  expect [2, 3, 4].map(bed => beads_in(tab, ".partner:has(#partner-{bed})"))
+    == ["Flour, Butter, Yam, {clay}", "Stone, {moss}", "Toffee, Plum, Lime, Reed"]
+}
+
+test "the plant that's being crossed is shown with its own sets" {
+  tab = open_after(List.filled(9, Move.end_month))
+  select_bed(tab, 3)
+  tab.click("Cross")
+  expect beads_in(tab, "dialog h2") == "Stone, Moss (Yellow Spot)"
 }

@@ -10,6 +10,7 @@ test "the tray shows each parent's half, and its seedlings fill the empty beds" 
   tab.click("Pollinate")
   expect tab.texts(css(".seedling:first-child .half:nth-of-type(1) .bead")) == ["N"]
   expect tab.texts(css(".seedling:first-child .half:nth-of-type(2) .bead")) == ["F", "C"]
+  expect tab.texts(css(".seedling .bead")).join("") == "NFC" + "NFY" + "HFB"
 
   // Its flavor is guessed at 4 and 7, which is one point from Leela's wish and two from Joseph's.
   expect tab.texts(css(".fans"))[0] == "Likeliest fans: Leela and Joseph"
