@@ -60,3 +60,13 @@ test "random presses don't break the page, early or late in a game" {
   tab = open_game(play_until(2, :expects_both_blights, each(1, 9, 18, 29)))
   tab.run_random_steps(40)
 }
+
+test "a question's heading doesn't run into the line below it" {
+  set_time_limit(2m)
+  tab = open_after(List.filled(29, Move.end_month))
+  for target in ["Count the coins", "Dig up", "New game"] {
+    tab.click(target)
+    expect not tab.bounding_box(css("dialog h2")).overlaps(tab.bounding_box(css("dialog p")))
+    tab.press("escape")
+  }
+}
