@@ -42,6 +42,7 @@ hgroup p { margin: 0; color: var(--soft-ink); font-size: 0.85rem }
 dialog { background: var(--paper); color: var(--ink) }
 dialog::backdrop { background: #14291ba0 }
 dialog.roomy { width: 48rem; max-width: calc(100vw - 1.5rem) }
+dialog:has(.confirm-buttons) h2 { margin-bottom: 0.9rem }
 
 .dialog-buttons {
   position: sticky;
