@@ -59,10 +59,10 @@ These are **proved** for every game and every move. Most of the claims are in
   and about there being a seedless, resistant seedling in the tray.
 
 Apart from that one claim about the page, **the proofs stop** at `Game.play` and the functions that
-work out offers, forecasts, advice and the bunches at stake.
-Undo and New game replace the whole game, so Undo can bring back a plant or return a seedling to the
-tray. The claims take the game's tables and its random numbers as given. They don't otherwise say
-which of several true reasons a refusal gives, so a side shoot may ask for water and then for a bed.
+work out offers, forecasts, advice and the bunches at stake. Undo and New game replace the whole
+game, so Undo can bring back a plant or return a seedling to the tray. The claims take the game's
+tables and its random numbers as given. They don't otherwise say which of several true reasons a
+refusal gives, so a side shoot may ask for water and then for a bed.
 
 A saved game is **checked when it's loaded**, and gives way to a new one if it has an ancestor with
 other sets, an impossible seedling, a planted variety in the tray, or more coins than that many
@@ -78,9 +78,9 @@ These are **only tested**:
 - The balance. In 16 games each, a simple gardener never buys the land without crossing, or after
   digging up the ancestors at once. One who keeps them buys it at least 12 times.
 - That a game reads back as it was saved, and that one from the first release still loads.
-- What the page shows and does, and that it doesn't panic. That includes drawing the right offer or
-  forecast, which advice Leela picks and her words for it, keeping a name, the ending, Undo,
-  double presses and playing in two tabs.
+- What the page shows and does, and that it doesn't panic. That includes drawing the right beads,
+  offer or forecast, which advice Leela picks and her words for it, keeping a name, the ending,
+  Undo, double presses and playing in two tabs.
 
 ## Where the brief was silent
 
@@ -110,6 +110,7 @@ These are **only tested**:
 | rules/ | The whole game as plain values and functions, with its claims. Start at game.stet |
 | rules/promises/ | The proved rules, none of whose code runs |
 | session.stet, keys.stet | The saved game, the selection, the open dialog, Undo and the shortcuts |
+| double_press.stet | What counts as one press of the month's button |
 | views/ | The parts of the page, each with its styles and its tests |
 | art/ | The SVG drawings |
 

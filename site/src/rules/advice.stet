@@ -11,8 +11,7 @@ import ./promises/advising { is_sound }
 
 const last_month_to_sow = last_month - Stage.seedling.months_to_fruit
 
-// After this, a parent from the tray couldn't have a child in fruit, and one from the forager
-// couldn't have enough of them to repay its fee.
+// After this, a parent from the tray couldn't have a child in fruit.
 const last_month_for_a_new_parent = last_month_to_sow - 2
 
 // After this, it takes unusual luck to earn the forager's fee back.

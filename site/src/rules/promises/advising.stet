@@ -32,8 +32,7 @@ spec fn months_to_a_harvest(advice: Advice) -> Int {
     :cross_next_month | :recover(_) | :find_a_parent(_) => 4
     :plant_parent(_) => 5
     :skip_the_forager | :wind_down | :farewell => 0
-    :taste_first | :sell_first(_) | :beware(_) | :water | :wait | :chat =>
-      0
+    :taste_first | :sell_first(_) | :beware(_) | :water | :wait | :chat => 0
   }
 }
 
@@ -56,7 +55,8 @@ spec fn lacks_a_parent(game: Game) -> Bool {
   has_none_that_would_do(game, :find_a_parent(2))
     or has_none_that_would_do(game, :find_a_parent(4))
     or any blight: Blight {
-      blight.arrives <= game.month and has_none_that_would_do(game, :recover(game.valley().shield(blight)))
+      blight.arrives <= game.month
+        and has_none_that_would_do(game, :recover(game.valley().shield(blight)))
     }
 }
 
