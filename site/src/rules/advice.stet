@@ -106,6 +106,16 @@ fn growing_parents(game: Game) -> List<Genome> {
 
 // Returns none if the forager is the best way to get the parent that's missing.
 fn instead_of_buying(game: Game, would_do: fn(Genome) -> Bool) -> Advice? {
+  spec has_none = every id in game.tray {
+    not (is_fertile(game.variety(id).genome) and would_do(game.variety(id).genome))
+  }
+
+  claim match result {
+    none => has_none and game.month <= 21
+    some(:skip_the_forager) => has_none and 22 <= game.month <= 25
+    some(advice) => is_sound(game, advice)
+  }
+
   if game.month > last_month_for_a_new_parent { return :wind_down }
   for id in game.tray {
     genome = game.variety(id).genome
