@@ -4,7 +4,7 @@ import ../game { Game }
 import ../market { bunches_at_stake }
 import ../moves { BedId, Move }
 import ./changes { the_months_allowances_last_until_its_end }
-import ./permission { a_move_is_accepted_just_when_it_is_allowed, is_ripe, is_waiting }
+import ./permission { is_ripe, is_waiting }
 import ./trial { after }
 
 pub proof fn a_bunch_is_at_stake_just_when_it_has_a_last_buyer(game: Game) {
@@ -27,5 +27,4 @@ pub proof fn no_sale_is_lost_unnoticed(game: Game, move: Move, bed: BedId, custo
 
   the_months_allowances_last_until_its_end(game, move)
   a_bunch_is_at_stake_just_when_it_has_a_last_buyer(game)
-  a_move_is_accepted_just_when_it_is_allowed(tasted, :sell(bed, customer))
 }
