@@ -17,6 +17,27 @@ It's written in Stet, whose pages are experimental. It has been tried only in Ch
     stet prove          # proves the claims
     stet release        # writes the site to site/dist
 
+## Feasts
+
+| Feast | Open in months | Hands wanted | Prize |
+|-|-|-|-|
+| Birthday | 2 to 9 | 12 | 50 |
+| Festival | 10 to 18 | 12 | 100 |
+| Wedding | 19 to 30 | 18 | 200 |
+
+- Each feast has a different regular as its host, who gives a recipe: three sets whose fruit earns
+  five stars from that host, and which resist every blight that has come when the order opens. Hosts
+  and recipes depend only on the game's seed, and don't show until then.
+- The first two recipes are children of two wild ancestors. The wedding's takes two generations, and
+  its host gives five stars to no child of two ancestors that resists both blights.
+- An open order takes any ripe, tasted bunch to which its host gives five stars, as many as you like
+  in a month, and the host can still buy at the stall. The whole bunch goes, at the usual price.
+- The delivery that reaches the hands wanted also pays the prize, and closes the order. One that's
+  unfilled when its last month ends is missed. The land and all three make you Master Breeder.
+- While an order is open, a plant is marked if it has the recipe's sets, or could be a parent of one
+  that has. A cross's forecast gives each seedling's chance of a mark.
+- Takings count deliveries and prizes. A variety's earnings count its deliveries, without prizes.
+
 ## The rules that it keeps
 
 These are **proved** for every game and every move. Most of the claims are in
@@ -99,8 +120,9 @@ These are **only tested**:
 - A click or tap on the month's button that comes less than half a second after the one before is
   part of the same press. It does nothing, even to a dialog that the first one opened. Each separate
   press of a key counts.
-- Ending month 30 asks first just when a bunch is ripe, tasted or not, and a customer is waiting. It
-  says how many could still be sold, which is the fewer of the two. A yes sells nothing.
+- Ending month 30 asks first just when a bunch is ripe, tasted or not, and a customer is waiting or
+  the wedding would take it. It says how many could still be sold, if any, which is the fewer of the
+  bunches and the customers, and whether the wedding would take one. A yes sells nothing.
 - Tabs share one game. A yes to a question does nothing if another tab has moved since it was asked.
 
 ## The code
