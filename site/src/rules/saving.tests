@@ -7,6 +7,9 @@ import ./gardener { Foresight, play_until }
 // It's April. Big Mike, variety 4, is in two beds, and its siblings 5 and 6 are in the tray.
 const first_release: Str = embed "samples/first_release.json"
 
+// The last release without feasts saved this in month 14, with 502 coins.
+pub const before_feasts: Str = embed "samples/before_feasts.json"
+
 fn loads_with(written: Str, edited: Str) -> Bool {
   expect first_release.contains(written)
   json.try_decode<Game>(first_release.replace(written, edited)) is not none
@@ -16,6 +19,12 @@ test "a game that the first release saved still loads" {
   game = json.decode<Game>(first_release)
   expect game.month == 4 and game.coins == 60 and game.tray == [5, 6]
   expect game.genome_in(5) == some([:nectar, :flour, :clay])
+}
+
+test "the same seed and moves give the same game as they did before there were feasts" {
+  expect play_until(1, :expects_both_blights, 14) == json.decode<Game>(before_feasts)
+  expect List.filled_by(8, seed => play_until(u32(seed), :expects_both_blights, 31).coins)
+    == [2088, 1750, 1226, 1607, 1380, 1725, 1972, 2332]
 }
 
 test "a game that was really played reads back as it was" {
