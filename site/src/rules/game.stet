@@ -6,6 +6,7 @@ import ./blight { Valley }
 import ./calendar { Month, last_month, weather_in }
 import ./customers { Customer, draw_customers }
 import ./dice { after_throws }
+import ./feasts { Feast, Order, draw_order }
 import ./genetics { Genome, die_sides, is_fertile }
 import ./moves { BedId, Move, Refusal, bed_count, every_bed }
 import ./names { Name, made_up_name }
@@ -106,6 +107,12 @@ pub fn Game.customers(self) -> List<Customer> {
 
 // The dice for this month's cross. The streams up to `last_month` are the customers'.
 pub fn Game.dice(self) -> random.Rng { random.stream(@seed, last_month + @month) }
+
+// No month has stream 0. The page mustn't show an order until it has opened.
+pub fn Game.order_for(self, feast: Feast) -> Order {
+  var chance = random.stream(@seed, 0)
+  draw_order(feast, @valley(), edit chance)
+}
 
 // Each customer buys one bunch a month at most.
 pub fn Game.sale_to(self, customer: Customer) -> Sale? {

@@ -1,0 +1,87 @@
+// The three feasts, and who orders what for each.
+import random
+
+import ./blight { Valley }
+import ./calendar { Month }
+import ./customers { Customer }
+import ./fruit { fruit_of }
+import ./genetics { ChromosomeSet, Genome }
+
+pub table Feast | label: Str | opens: Month | closes: Month | hands_wanted: Size | prize: Size {
+  birthday      | "Birthday" | 2            | 9             | 12                 | 50
+  festival      | "Festival" | 10           | 18            | 12                 | 100
+  wedding       | "Wedding"  | 19           | 30            | 18                 | 200
+}
+
+pub data Order { feast: Feast, host: Customer, recipe: Genome }
+
+pub fn feast_in(month: Month) -> Feast? {
+  Feast.all.first_where(feast => feast.opens <= month <= feast.closes)
+}
+
+// A seedless banana has one set from an ancestor with two, and a pair from those with four.
+const small_sets: List<ChromosomeSet> = [:honey, :nectar, :stone, :moss]
+const horn_sets: List<ChromosomeSet> = [:flour, :butter, :yam, :clay]
+const aunty_sets: List<ChromosomeSet> = [:toffee, :plum, :lime, :reed]
+
+const first_generation = recipes_from(horn_sets, horn_sets) + recipes_from(aunty_sets, aunty_sets)
+const second_generation = recipes_from(horn_sets, aunty_sets)
+
+fn recipes_from(seconds: [ChromosomeSet], thirds: [ChromosomeSet]) -> List<Genome> {
+  var recipes = List<Genome>()
+  for first in small_sets {
+    for second in seconds {
+      for third in thirds {
+        if Int(second) < Int(third) { recipes.push([first, second, third]) }
+      }
+    }
+  }
+
+  recipes
+}
+
+fn suits(recipe: Genome, host: Customer, feast: Feast, valley: Valley) -> Bool {
+  host.stars(fruit_of(recipe)) == 5 and not valley.attacks(recipe, feast.opens)
+}
+
+fn possible_orders(feast: Feast, valley: Valley) -> List<Order> {
+  var orders = List<Order>()
+  for host in Customer.all {
+    var recipes = first_generation.filter(recipe => suits(recipe, host, feast, valley))
+    if feast == :wedding {
+      if not recipes.is_empty() { continue }
+      recipes = second_generation.filter(recipe => suits(recipe, host, feast, valley))
+    }
+
+    orders += recipes.map(recipe => Order { feast, host, recipe })
+  }
+
+  orders
+}
+
+// The orders that a valley allows for each feast.
+pub data Choices { birthday: List<Order>, festival: List<Order>, wedding: List<Order> }
+
+pub const choices_by_valley = Valley.all.map(valley => Choices {
+  birthday: possible_orders(:birthday, valley),
+  festival: possible_orders(:festival, valley),
+  wedding: possible_orders(:wedding, valley),
+})
+
+// The wedding is drawn first, since most valleys have only one possible host for it.
+pub fn draw_order(feast: Feast, valley: Valley, edit chance: random.Rng) -> Order {
+  choices = choices_by_valley[Int(valley)]
+  wedding = pick(choices.wedding, [], edit chance)
+  festival = pick(choices.festival, [wedding.host], edit chance)
+  birthday = pick(choices.birthday, [wedding.host, festival.host], edit chance)
+  match feast {
+    :birthday => birthday
+    :festival => festival
+    :wedding => wedding
+  }
+}
+
+fn pick(orders: [Order], busy: [Customer], edit chance: random.Rng) -> Order {
+  chance.choice(orders.filter(order => not busy.has(order.host)))
+    else panic("every valley has hosts to spare")
+}
