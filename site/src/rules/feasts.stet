@@ -59,21 +59,17 @@ fn possible_orders(feast: Feast, valley: Valley) -> List<Order> {
   orders
 }
 
-// The orders that a valley allows for each feast.
-pub data Choices { birthday: List<Order>, festival: List<Order>, wedding: List<Order> }
-
-pub const choices_by_valley = Valley.all.map(valley => Choices {
-  birthday: possible_orders(:birthday, valley),
-  festival: possible_orders(:festival, valley),
-  wedding: possible_orders(:wedding, valley),
-})
+pub const orders_by_valley =
+  Valley.all.map(valley => Feast.all.flat_map(feast => possible_orders(feast, valley)))
 
 // The wedding is drawn first, since most valleys have only one possible host for it.
 pub fn draw_order(feast: Feast, valley: Valley, edit chance: random.Rng) -> Order {
-  choices = choices_by_valley[Int(valley)]
-  wedding = pick(choices.wedding, [], edit chance)
-  festival = pick(choices.festival, [wedding.host], edit chance)
-  birthday = pick(choices.birthday, [wedding.host, festival.host], edit chance)
+  claim result.feast == feast and orders_by_valley[Int(valley)].has(result)
+  claim never panics
+
+  wedding = pick(:wedding, valley, [], edit chance)
+  festival = pick(:festival, valley, [wedding.host], edit chance)
+  birthday = pick(:birthday, valley, [wedding.host, festival.host], edit chance)
   match feast {
     :birthday => birthday
     :festival => festival
@@ -81,7 +77,11 @@ pub fn draw_order(feast: Feast, valley: Valley, edit chance: random.Rng) -> Orde
   }
 }
 
-fn pick(orders: [Order], busy: [Customer], edit chance: random.Rng) -> Order {
-  chance.choice(orders.filter(order => not busy.has(order.host)))
-    else panic("every valley has hosts to spare")
+fn pick(feast: Feast, valley: Valley, busy: [Customer], edit chance: random.Rng) -> Order {
+  claim result.feast == feast and orders_by_valley[Int(valley)].has(result)
+  claim not busy.has(result.host)
+
+  orders =
+    orders_by_valley[Int(valley)].filter(order => order.feast == feast and not busy.has(order.host))
+  chance.choice(orders) else panic("every valley has hosts to spare")
 }
