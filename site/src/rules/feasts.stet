@@ -1,11 +1,12 @@
-// The three feasts, and who orders what for each.
+// The three feasts, who orders what for each, and how far its order has been filled.
 import random
 
 import ./blight { Valley }
 import ./calendar { Month }
 import ./customers { Customer }
-import ./fruit { fruit_of }
+import ./fruit { Hands, fruit_of }
 import ./genetics { ChromosomeSet, Genome }
+import ./notebook { VarietyId }
 
 pub table Feast | label: Str | opens: Month | closes: Month | hands_wanted: Size | prize: Size {
   birthday      | "Birthday" | 2            | 9             | 12                 | 50
@@ -15,8 +16,23 @@ pub table Feast | label: Str | opens: Month | closes: Month | hands_wanted: Size
 
 pub data Order { feast: Feast, host: Customer, recipe: Genome }
 
-pub fn feast_in(month: Month) -> Feast? {
-  Feast.all.first_where(feast => feast.opens <= month <= feast.closes)
+// `coins` is the bunch's price, without any prize.
+pub data Delivery { month: Month, variety: VarietyId, hands: Hands, coins: Int }
+
+pub fn Feast.covers(self, month: Month) -> Bool { @opens <= month <= @closes }
+
+pub fn feast_in(month: Month) -> Feast? { Feast.all.first_where(feast => feast.covers(month)) }
+
+pub fn Feast.hands_from(self, deliveries: [Delivery]) -> Int {
+  deliveries.filter(delivery => @covers(delivery.month)).sum(delivery => Int(delivery.hands))
+}
+
+pub fn Feast.is_filled_by(self, deliveries: [Delivery]) -> Bool {
+  @hands_from(deliveries) >= @hands_wanted
+}
+
+pub fn prizes_for(deliveries: [Delivery]) -> Int {
+  Feast.all.sum(feast => if feast.is_filled_by(deliveries) { Int(feast.prize) } else { 0 })
 }
 
 // A seedless banana has one set from an ancestor with two, and a pair from those with four.

@@ -6,7 +6,7 @@ import ./blight { Valley }
 import ./calendar { Month, last_month, weather_in }
 import ./customers { Customer, draw_customers }
 import ./dice { after_throws }
-import ./feasts { Feast, Order, draw_order }
+import ./feasts { Delivery, Feast, Order, draw_order, feast_in, prizes_for }
 import ./genetics { Genome, die_sides, is_fertile }
 import ./moves { BedId, Move, Refusal, bed_count, every_bed }
 import ./names { Name, made_up_name }
@@ -37,12 +37,16 @@ pub type Game {
   pub readonly tray: List<VarietyId> = [],
   pub readonly has_crossed: Bool = false,
   pub readonly sales: List<Sale> = [],
+  pub readonly deliveries: List<Delivery> = [],
 }
   claim @beds.size == bed_count
-  // Not even a saved game has more coins than its sales could have earned, so no total overflows.
-  claim 0 <= @coins <= top_price * @sales.size
+  // Not even a saved game has more coins than it could have earned, so no total overflows.
+  claim 0 <= @coins <= top_price * (@sales.size + @deliveries.size) + prizes_for(@deliveries)
   claim every sale in @sales {
     sale.variety < @notebook.varieties.size and 1 <= sale.coins <= top_price
+  }
+  claim every delivery in @deliveries {
+    delivery.variety < @notebook.varieties.size and 1 <= delivery.coins <= top_price
   }
   // The tray has only the latest seedlings, once each, and none of them is also in a bed.
   claim every id in @tray {
@@ -114,6 +118,13 @@ pub fn Game.order_for(self, feast: Feast) -> Order {
   draw_order(feast, @valley(), edit chance)
 }
 
+pub fn Game.has_filled(self, feast: Feast) -> Bool { feast.is_filled_by(@deliveries) }
+
+pub fn Game.open_order(self) -> Order? {
+  feast = try feast_in(@month)
+  if @is_over or @has_filled(feast) { none } else { @order_for(feast) }
+}
+
 // Each customer buys one bunch a month at most.
 pub fn Game.sale_to(self, customer: Customer) -> Sale? {
   @sales.last_where(sale => sale.month == @month and sale.customer == customer)
@@ -129,6 +140,7 @@ pub fn Game.play(edit self, move: Move) fails Refusal {
     :water(bed) => @water(bed)
     :taste(bed) => @taste(bed)
     :sell(bed, customer) => @sell(bed, customer)
+    :deliver(bed) => @deliver(bed)
     :cross(mother, father) => @cross(mother, father)
     :plant_seedling(variety, to) => @plant_seedling(variety, to)
     :plant_shoot(from, to) => @plant_shoot(from, to)
@@ -205,6 +217,26 @@ fn Game.sell(edit self, bed: BedId, customer: Customer) {
   coins = customer.price(@variety(plant.variety).fruit(), plant.hands())
   @coins += coins
   @sales.push(Sale { month: @month, customer, variety: plant.variety, coins })
+  @beds[bed] = :planted(Plant { ..plant, stage: :resting })
+}
+
+fn Game.deliver(edit self, bed: BedId) {
+  feast = feast_in(@month) else fail Refusal.no_order
+  if @has_filled(feast) { fail Refusal.order_filled }
+  plant = @ripe_plant(bed)
+
+  // Tasting comes first, so that a refusal doesn't give the flavor away.
+  if not @variety(plant.variety).is_tasted { fail Refusal.untasted }
+  fruit = @variety(plant.variety).fruit()
+  host = @order_for(feast).host
+  if fruit.seeds > 0 { fail Refusal.has_seeds }
+  if host.stars(fruit) < 5 { fail Refusal.wrong_flavor }
+
+  hands = plant.hands()
+  coins = host.price(fruit, hands)
+  @deliveries.push(Delivery { month: @month, variety: plant.variety, hands, coins })
+  @coins += coins
+  if feast.is_filled_by(@deliveries) { @coins += feast.prize }
   @beds[bed] = :planted(Plant { ..plant, stage: :resting })
 }
 

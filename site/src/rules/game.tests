@@ -170,7 +170,7 @@ test "the customers differ from game to game and from month to month" {
 fn Game.allowed_moves(self) -> List<Move> {
   var moves: List<Move> = [:end_month]
   for bed in every_bed {
-    moves += [Move.water(bed), :taste(bed), :clear(bed), :buy_ancestor(bed % 4, bed)]
+    moves += [Move.water(bed), :taste(bed), :deliver(bed), :clear(bed), :buy_ancestor(bed % 4, bed)]
     moves += @customers().map(customer => Move.sell(bed, customer))
     moves += @tray.map(id => Move.plant_seedling(id, bed))
     moves += every_bed.flat_map(other => [Move.cross(bed, other), :plant_shoot(bed, other)])

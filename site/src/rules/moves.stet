@@ -11,6 +11,7 @@ pub type Move =
   | water(BedId)
   | taste(BedId)
   | sell(BedId, Customer)
+  | deliver(BedId)
   | cross(mother: BedId, father: BedId)
   | plant_seedling(variety: VarietyId, to: BedId)
   | plant_shoot(from: BedId, to: BedId)
@@ -34,8 +35,12 @@ pub table Refusal | reason: Str {
   no_shoot_left   | "It has given its shoot for this month."
   unripe          | "It isn't ripe yet."
   tasted          | "You've tasted it already."
-  untasted        | "Taste it before you sell it."
+  untasted        | "Taste it before you sell or deliver it."
   no_customer     | "They aren't waiting at the stall."
+  no_order        | "Nobody has ordered anything yet."
+  order_filled    | "The order has been filled."
+  has_seeds       | "It has seeds, so it can't earn five stars."
+  wrong_flavor    | "It's more than a point from the host's wish."
   sterile         | "Three sets can't be halved."
   same_plant      | "A cross takes two plants."
   crossed         | "You've made this month's cross."

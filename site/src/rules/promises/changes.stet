@@ -1,6 +1,7 @@
 // What each move changes, and that it leaves all the rest alone. Each claim takes one part of the
 // game and covers every move, so a move that's added later can't touch that part unnoticed.
 import ../calendar { Month, weather_in }
+import ../feasts { Feast }
 import ../game { Bed, Game }
 import ../moves { BedId, Move }
 import ../notebook { Variety, VarietyId }
@@ -19,7 +20,7 @@ spec fn bed_after(before: Game, move: Move, bed: BedId) -> Bed {
     }
     :planted(plant) => match move {
       :water(at) if at == bed => :planted(Plant { ..plant, water: 2 })
-      :sell(from, _) if from == bed => :planted(Plant { ..plant, stage: :resting })
+      :sell(from, _) | :deliver(from) if from == bed => :planted(Plant { ..plant, stage: :resting })
       :plant_shoot(from, _) if from == bed => :planted(Plant { ..plant, has_given_shoot: true })
       :dig_up(at) if at == bed => :empty
       else => :planted(plant)
@@ -77,18 +78,19 @@ pub proof fn the_months_allowances_last_until_its_end(before: Game, move: Move) 
   }
 }
 
-// The valley, the customers and the dice all follow from the seed.
+// The valley, the customers, the orders and the dice all follow from the seed.
 pub proof fn no_move_changes_the_luck(before: Game, move: Move) {
   claim if after(before, move) is some(game) {
     game.seed == before.seed
       and game.valley() == before.valley()
+      and every feast: Feast { game.order_for(feast) == before.order_for(feast) }
       and (move == :end_month or game.customers() == before.customers())
   }
 }
 
-// What a sale adds is in selling.stet.
+// What a sale adds is in selling.stet, and what a delivery adds is in delivering.stet.
 pub proof fn only_clearing_and_the_forager_cost_money(before: Game, move: Move) {
-  require move is not :sell(_, _)
+  require move is not :sell(_, _) and move is not :deliver(_)
 
   spec cost = match move {
     :clear(_) => 80
@@ -99,6 +101,11 @@ pub proof fn only_clearing_and_the_forager_cost_money(before: Game, move: Move) 
   claim if after(before, move) is some(game) {
     game.coins == before.coins - cost and game.sales == before.sales
   }
+}
+
+pub proof fn only_a_delivery_counts_toward_an_order(before: Game, move: Move) {
+  require move is not :deliver(_)
+  claim if after(before, move) is some(game) { game.deliveries == before.deliveries }
 }
 
 spec fn entry_after(entry: Variety, id: VarietyId, before: Game, move: Move) -> Variety {

@@ -1,5 +1,7 @@
 // When a move is allowed. Most of the other promises would hold of a game that refused every move.
 import ../customers { Customer }
+import ../feasts { Feast }
+import ../fruit { fruit_of }
 import ../game { Game }
 import ../moves { BedId, Move }
 import ../notebook { VarietyId }
@@ -32,11 +34,37 @@ pub spec fn is_lost(game: Game, id: VarietyId) -> Bool {
   }
 }
 
+pub spec fn feast_of(month: Int) -> Feast? {
+  match month {
+    2..=9 => :birthday
+    10..=18 => :festival
+    19..=30 => :wedding
+    else => none
+  }
+}
+
+pub spec fn hands_delivered(game: Game, feast: Feast) -> Int {
+  game.deliveries.filter(it => feast_of(it.month) == feast).sum(it => Int(it.hands))
+}
+
+pub spec fn is_filled(game: Game, feast: Feast) -> Bool {
+  hands_delivered(game, feast) >= if feast == :wedding { 18 } else { 12 }
+}
+
+// This month's order is unfilled, and its host gives five stars to the bed's fruit.
+pub spec fn is_wanted(game: Game, bed: BedId) -> Bool {
+  feast_of(game.month) is some(feast)
+    and not is_filled(game, feast)
+    and game.genome_in(bed) is some(sets)
+    and game.order_for(feast).host.stars(fruit_of(sets)) == 5
+}
+
 spec fn is_allowed(game: Game, move: Move) -> Bool {
   match move {
     :water(bed) => game.beds[bed] is :planted(plant) and plant.water < 2 and game.cans > 0
     :taste(bed) => is_ripe(game, bed, is_tasted: false)
     :sell(bed, customer) => is_ripe(game, bed, is_tasted: true) and is_waiting(game, customer)
+    :deliver(bed) => is_ripe(game, bed, is_tasted: true) and is_wanted(game, bed)
     :cross(mother, father) => can_be_a_parent(game, mother)
       and can_be_a_parent(game, father)
       and mother != father

@@ -1,7 +1,7 @@
 // Why a move is refused. The page shows the reason, and a player acts on it.
 import ../game { Game }
 import ../moves { BedId, Move, Refusal }
-import ./permission { is_lost, is_ripe, is_waiting }
+import ./permission { feast_of, is_filled, is_lost, is_ripe, is_waiting }
 
 spec fn is_bare(game: Game, bed: BedId) -> Bool { game.beds[bed] is not :planted(_) }
 
@@ -18,6 +18,7 @@ spec fn is_true_of(game: Game, move: Move, reason: Refusal) -> Bool {
     (:game_over, _) => game.is_over
     (:no_plant, :water(bed) | :taste(bed) | :sell(bed, _) | :plant_shoot(bed, _) | :dig_up(bed)) =>
       is_bare(game, bed)
+    (:no_plant, :deliver(bed)) => is_bare(game, bed)
     (:no_plant, :cross(one, other)) => is_bare(game, one) or is_bare(game, other)
     (:no_room, :plant_seedling(_, to) | :plant_shoot(_, to) | :buy_ancestor(_, to)) =>
       game.beds[to] != :empty
@@ -33,11 +34,20 @@ spec fn is_true_of(game: Game, move: Move, reason: Refusal) -> Bool {
     (:too_young, :plant_shoot(from, _)) => is_young(game, from)
     (:too_young, :cross(one, other)) => is_young(game, one) or is_young(game, other)
     (:no_shoot_left, :plant_shoot(from, _)) => game.plant_in(from)?.has_given_shoot == true
-    (:unripe, :taste(bed) | :sell(bed, _)) =>
+    (:unripe, :taste(bed) | :sell(bed, _) | :deliver(bed)) =>
       game.beds[bed] is :planted(plant) and plant.stage != :ripe
     (:tasted, :taste(bed)) => is_ripe(game, bed, is_tasted: true)
-    (:untasted, :sell(bed, _)) => is_ripe(game, bed, is_tasted: false)
+    (:untasted, :sell(bed, _) | :deliver(bed)) => is_ripe(game, bed, is_tasted: false)
     (:no_customer, :sell(_, customer)) => not is_waiting(game, customer)
+    (:no_order, :deliver(_)) => game.month == 1
+    (:order_filled, :deliver(_)) => feast_of(game.month) is some(feast) and is_filled(game, feast)
+    // These two mustn't tell of a fruit that hasn't been tasted.
+    (:has_seeds, :deliver(bed)) =>
+      is_ripe(game, bed, is_tasted: true) and game.genome_in(bed)?.size != 3
+    (:wrong_flavor, :deliver(bed)) => is_ripe(game, bed, is_tasted: true)
+      and feast_of(game.month) is some(feast)
+      and game.variety_in(bed) is some(variety)
+      and variety.fruit().flavor.distance_to(game.order_for(feast).host.wish()) > 1
     (:sterile, :cross(one, other)) =>
       game.genome_in(one)?.size == 3 or game.genome_in(other)?.size == 3
     (:same_plant, :cross(one, other)) => one == other

@@ -26,17 +26,19 @@ fn would_do(sets: Genome, order: Order, valley: Valley) -> Bool {
 }
 
 fn is_true(order: Order, valley: Valley) -> Bool {
-  order.recipe.size == 3 and would_do(order.recipe, order, valley) and if order.feast == :wedding {
-    grandchildren.any(plant => has_the_sets_of(plant, order.recipe))
-      and [wild[2], wild[3]].all(parent => order.recipe.count(set => parent.has(set)) == 1)
-      and not children.any(child => would_do(child, order, valley))
-  } else {
-    children.any(child => has_the_sets_of(child, order.recipe))
-  }
+  order.recipe.size == 3
+    and would_do(order.recipe, order, valley)
+    and if order.feast == :wedding {
+      grandchildren.any(plant => has_the_sets_of(plant, order.recipe))
+        and [wild[2], wild[3]].all(parent => order.recipe.count(set => parent.has(set)) == 1)
+        and not children.any(child => would_do(child, order, valley))
+    } else {
+      children.any(child => has_the_sets_of(child, order.recipe))
+    }
 }
 
-const true_orders = Valley.all
-  .map(valley => orders_by_valley[Int(valley)].filter(order => is_true(order, valley)))
+const true_orders =
+  Valley.all.map(valley => orders_by_valley[Int(valley)].filter(order => is_true(order, valley)))
 
 pub proof fn every_recipe_is_true(game: Game, feast: Feast) {
   claim game.order_for(feast).feast == feast
