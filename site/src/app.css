@@ -5,6 +5,8 @@
 }
 
 .outdoors { grid-area: outdoors; position: relative; display: flex; flex-direction: column; overflow: clip }
+.outdoors { --order-height: 0px }
+.outdoors:has(:global(.order)) { --order-height: 4rem }
 aside { grid-area: panel; background: var(--paper) }
 #panel-top { display: none }
 

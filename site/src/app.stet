@@ -12,6 +12,7 @@ import ./views/crossing { Crossing }
 import ./views/ending { Ending }
 import ./views/garden { Garden }
 import ./views/neighbor { Neighbor }
+import ./views/order_card { OrderCard }
 import ./views/outbreak { Outbreak }
 import ./views/roadside { Roadside }
 import ./views/tasting { Tasting }
@@ -31,6 +32,7 @@ view Page() {
         <Neighbor/>
         <div class="outdoors" class.raining={weather_in(session.game.month) == :rain}>
           <Roadside/>
+          <OrderCard/>
           <Garden/>
         </div>
         <aside>

@@ -81,6 +81,8 @@ pub fn taste(bed: BedId) {
   if play(:taste(bed)) { show(:tasting(plant.variety)) }
 }
 
+pub fn deliver(bed: BedId) { play(:deliver(bed)) }
+
 pub fn cross(mother: BedId, father: BedId) {
   if play(:cross(mother, father)) { show(:tray) }
 }

@@ -12,6 +12,16 @@ pub data Offer { bed: BedId, name: Text, stars: Stars, coins: Int }
 // Returns what the customer would pay for a bed's bunch, or none if it can't be sold to them now.
 pub fn offer_for(game: Game, bed: BedId, customer: Customer) -> Offer? {
   if game.refusal(:sell(bed, customer)) is not none { return none }
+  valuation(game, bed, customer)
+}
+
+// Returns what the open order would pay for a bed's bunch, without any prize, if it would take it.
+pub fn delivery_offer(game: Game, bed: BedId) -> Offer? {
+  if game.refusal(:deliver(bed)) is not none { return none }
+  valuation(game, bed, (try game.open_order()).host)
+}
+
+fn valuation(game: Game, bed: BedId, customer: Customer) -> Offer? {
   plant = try game.plant_in(bed)
   variety = game.variety(plant.variety)
   fruit = variety.fruit()
@@ -33,6 +43,10 @@ pub fn best_offer(game: Game, customer: Customer) -> Offer? {
 
   prove every bed: BedId { every_bed[bed] == bed }
   every_bed.filter_map(bed => offer_for(game, bed, customer)).max_by(offer => offer.coins)
+}
+
+pub fn best_delivery(game: Game) -> Offer? {
+  every_bed.filter_map(bed => delivery_offer(game, bed)).max_by(offer => offer.coins)
 }
 
 // How many bunches could still be sold, and never will be if this month is ended now.

@@ -1,6 +1,6 @@
 .garden {
-  /* The two rows of beds share the height that the stall and the labels leave. */
-  --plant-height: min(clamp(120px, (100dvh - 440px) / 2, 320px), 25vw);
+  /* The two rows of beds share the height that the stall, the order and the labels leave. */
+  --plant-height: min(clamp(120px, (100dvh - 440px - var(--order-height)) / 2, 320px), 25vw);
   display: grid;
   flex: 1;
   grid-template-rows: auto 1fr;
@@ -99,7 +99,7 @@
 .taste:hover { background: #8f2613 }
 
 @media (width < 1200px) {
-  .garden { --plant-height: min(clamp(120px, (100dvh - 520px) / 2, 160px), 25vw) }
+  .garden { --plant-height: min(clamp(120px, (100dvh - 520px - var(--order-height)) / 2, 160px), 25vw) }
   .tag { justify-items: center; padding-inline: 0.3rem; text-align: center }
   .tag :global(.beads) { grid-area: auto; margin: 0.45rem 0 0 }
 }

@@ -9,6 +9,7 @@ import ../session
 import ./flavor { FlavorBars }
 import ./flavor_map { FlavorMap }
 import ./move_button { MoveButton }
+import ./order_card { DeliverButton }
 import ./roadside { Offers }
 import ./sets { Traits, SetCards }
 
@@ -41,6 +42,7 @@ pub view PlantCard(bed: BedId, plant: Plant) {
       <Icon name={icons.shovel}/>
     </MoveButton>
   </div>
+  <DeliverButton bed={bed}/>
   <Offers bed={bed}/>
   <FlavorMap
     flavors={[variety.known_flavor()]}

@@ -18,7 +18,7 @@ test "a sale pays what its button said, once" {
   expect tab.texts(css("#buyer-mina .sell > *")) == ["Sell Honey Finger", "★★★☆☆ 24 coins"]
   tab.double_click(css("#buyer-mina .sell"))
   expect tab.texts(css(".savings p")) == ["24 of 1,500 coins"]
-  expect tab.attribute(css("progress"), "value") == "24"
+  expect tab.attribute(css(".savings progress"), "value") == "24"
   expect tab.texts(css("#buyer-mina .bubble > *")) == ["Tasty, but those seeds!", "★★★☆☆ +24"]
   expect tab.count(css("#bed-1 .hand")) == 0
   expect tab.texts(css("#buyer-ravi .sell b")) == ["Sell Elephant Horn"]
