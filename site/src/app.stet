@@ -8,6 +8,7 @@ import ./rules/market { bunches_at_stake }
 import ./session
 import ./views/almanac { Almanac }
 import ./views/bed_panel { BedPanel }
+import ./views/celebration { Celebration }
 import ./views/crossing { Crossing }
 import ./views/ending { Ending }
 import ./views/garden { Garden }
@@ -57,6 +58,7 @@ view Overlay() {
     :crossing(bed) => <Crossing key={bed} mother={bed}/>
     :tray => <Tray/>
     :outbreak(blight) => <Outbreak blight={blight}/>
+    :celebration(feast) => <Celebration feast={feast}/>
     :ending => <Ending/>
   }
 }

@@ -5,13 +5,14 @@ import widgets/dialog
 import widgets/toasts
 
 import ./rules/blight { Blight }
+import ./rules/feasts { Feast, feast_in }
 import ./rules/game { Game }
 import ./rules/market { bunches_at_stake }
 import ./rules/moves { BedId, Move }
 import ./rules/notebook { VarietyId }
 
 // A dialog that covers the garden.
-pub type Overlay = tasting(VarietyId) | crossing(BedId) | tray | outbreak(Blight) | ending
+pub type Overlay = tasting(VarietyId) | crossing(BedId) | tray | outbreak(Blight) | celebration(Feast) | ending
 
 pub var selected_bed: BedId = 0
 pub var overlay: Overlay? = none
@@ -81,7 +82,10 @@ pub fn taste(bed: BedId) {
   if play(:taste(bed)) { show(:tasting(plant.variety)) }
 }
 
-pub fn deliver(bed: BedId) { play(:deliver(bed)) }
+pub fn deliver(bed: BedId) {
+  if not play(:deliver(bed)) { return }
+  if feast_in(@game.month) is some(feast) and @game.has_filled(feast) { show(:celebration(feast)) }
+}
 
 pub fn cross(mother: BedId, father: BedId) {
   if play(:cross(mother, father)) { show(:tray) }

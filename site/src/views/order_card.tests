@@ -71,6 +71,7 @@ test "a double click on the card delivers one bunch" {
 test "Undo takes back a delivery with its prize, and a reload keeps it" {
   tab = open_game(wedding_game(29))
   tab.click(css(".deliver"))
+  tab.click("Back to the garden")
   expect score(tab) == ["390", "19 of 18 hands"]
   expect tab.is_disabled(to_tomas) and tab.is_visible("The order has been filled.")
   tab.click("Undo")
