@@ -12,6 +12,7 @@
   --leaf: #2c6e3a;
   --banana: #ffd23f;
   --chili: #b93a24;
+  --feast: #a3235f;
   --bar-height: 3.6rem;
   --radius: 0.65rem;
   --font-heading: "Iowan Old Style", "Palatino Linotype", Georgia, serif;

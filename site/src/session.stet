@@ -23,6 +23,7 @@ var history = undo.History<Game>.new()
 live saved = storage.slot("game", @first_game, on.outside_change: forget_last_game())
 
 pub live game = @saved.value
+pub live open_order = @game.open_order()
 pub live can_undo = @history.can_undo()
 
 task report_lost_game {

@@ -7,6 +7,7 @@ import ../rules/notebook { ancestors }
 import ../session
 import ./move_button { MoveButton }
 import ./plant_card { PlantCard }
+import ./recipe_mark { RecipeMark }
 import ./sets { Beads }
 
 pub view BedPanel() {
@@ -46,6 +47,7 @@ view SeedlingChoices(to: BedId) {
       on.press={session.play(:plant_seedling(id, to))}
     >
       <Beads sets={seedling.genome}/>
+      <RecipeMark genome={seedling.genome}/>
     </MoveButton>
   }
 }

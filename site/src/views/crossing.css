@@ -24,3 +24,6 @@
 .odds { display: flex; justify-content: space-evenly; margin: 0; padding: 0; list-style: none; text-align: center }
 .odds li { margin: 0; font-size: 0.75rem; line-height: 1.2 }
 .odds b { display: block; font-size: 1.2rem }
+
+.recipe-odds { margin: 0; padding: 0.25rem; border-radius: var(--radius); background: #fdeef5; font-size: 0.85rem; text-align: center }
+.recipe-odds b { color: var(--feast); font-size: 1.2rem }

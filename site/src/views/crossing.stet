@@ -2,7 +2,7 @@
 import widgets/dialog
 
 import ../rules/blight { blights_in }
-import ../rules/forecast { likely_flavors, percent_resisting }
+import ../rules/forecast { likely_flavors, percent_marked, percent_resisting }
 import ../rules/genetics { Genome, is_fertile, possible_children }
 import ../rules/moves { BedId, every_bed }
 import ../session
@@ -87,6 +87,7 @@ view Forecast(mother: BedId, father: BedId) {
         }
       </p>
       <Odds seedlings={children}/>
+      <RecipeOdds seedlings={children}/>
       <FlavorMap
         flavors={likely_flavors(children)}
         caption="Each ring is a likely flavor for a seedling."
@@ -114,6 +115,21 @@ view Odds(seedlings: [Genome]) {
       <li><b>"{percent_resisting(seedlings, valley, blights)}%"</b> " resist both"</li>
     }
   </ul>
+}
+
+view RecipeOdds(seedlings: [Genome]) {
+  order = session.open_order else return
+  verb = if seedlings.all(seedling => is_fertile(seedling)) {
+    "could be a parent of"
+  } else {
+    "have"
+  }
+
+  <p class="recipe-odds">
+    <b>"{percent_marked(seedlings, order.recipe)}%"</b>
+    " "
+    <span>"{verb} the {order.feast.name}'s recipe"</span>
+  </p>
 }
 
 view Pollinate(mother: BedId, father: BedId) {

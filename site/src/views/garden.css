@@ -83,6 +83,8 @@
 .water:hover { background: #cdeaff }
 .water.needed { box-shadow: 0 0 0 2px var(--chili) }
 
+.plot :global(.recipe-mark) { position: absolute; top: calc(var(--plant-height) - 1.9rem); right: max(0.1rem, 50% - 6.25rem) }
+
 .taste {
   position: absolute;
   top: 0.5rem;
@@ -111,4 +113,6 @@
   .tag b { font-size: 0.72rem }
   .tag small { font-size: 0.65rem }
   .water { top: calc(var(--plant-height) - 1.4rem); padding: 0.3rem 0.2rem }
+  .plot :global(.recipe-mark) { top: calc(var(--plant-height) - 1.1rem); right: 0; padding-inline: 0.15rem; font-size: 0.6rem }
+  .plot :global(.recipe-mark svg) { display: none }
 }

@@ -9,6 +9,7 @@ import ../rules/moves { BedId, bed_count }
 import ../rules/plant { Plant, full_water }
 import ../session
 import ./outbreak { Rumor }
+import ./recipe_mark { RecipeMark }
 import ./sets { Beads }
 
 pub view Garden() {
@@ -103,6 +104,7 @@ view Planted(plant: Plant) {
     <small>{progress_of(plant)}</small>
     <Beads sets={variety.genome}/>
   </span>
+  <RecipeMark genome={variety.genome}/>
 }
 
 view Unplanted(title: Str, note: Str, children: view()) {

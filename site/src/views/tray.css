@@ -7,7 +7,8 @@
   outline: none;
 }
 
-.seedling { display: grid; gap: 0.5rem; margin: 0; padding: 0.75rem; border: 1px solid var(--rule); border-radius: var(--radius) }
+.seedling { position: relative; display: grid; gap: 0.5rem; margin: 0; padding: 0.75rem; border: 1px solid var(--rule); border-radius: var(--radius) }
+.seedling :global(.recipe-mark) { position: absolute; top: 0.6rem; right: 0.6rem }
 .seedling:nth-child(2) { --delay: 0.2s }
 .seedling:nth-child(3) { --delay: 0.4s }
 svg { width: 100%; height: 7rem }

@@ -8,6 +8,7 @@ import ../rules/notebook { VarietyId }
 import ../rules/plant { Plant }
 import ../session
 import ./flavor { FlavorBars }
+import ./recipe_mark { RecipeMark }
 import ./sets { Beads, Traits }
 
 pub view Tray() {
@@ -48,6 +49,7 @@ view Seedling(id: VarietyId) {
       <rect x="-18" y="-2" width="36" height="8" rx="2" fill="#d2774a"/>
     </svg>
     <b class="name">{variety.name}</b>
+    <RecipeMark genome={variety.genome}/>
     <Inheritance sets={variety.genome[..split]} parent={parents.mother}/>
     <Inheritance sets={variety.genome[split..]} parent={parents.father}/>
     <FlavorBars variety={variety}/>
