@@ -60,7 +60,7 @@ test "the forecast says whether there will be seeds, and marks each likely flavo
   expect tab.has_text(css(".sum"), "Seedy, but it can be a parent.")
 
   // Honey or Nectar, with Stone or Moss, averages 5 and 6, 6 and 3, 5 and 7, or 6 and 4.
-  for (x, y) in [(174, 78), (202, 129), (174, 61), (202, 112)] {
+  for (x, y) in [(174, 122), (202, 206), (174, 94), (202, 178)] {
     expect tab.count(css("dialog .mark[cx='{x}'][cy='{y}']")) == 1
   }
 }

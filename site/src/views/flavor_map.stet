@@ -2,29 +2,56 @@
 import ../art/people { Head }
 import ../rules/customers { Customer }
 import ../rules/fruit { Flavor, top_level }
+import ../session
 
-fn across(sweetness: Int) -> Int { 34 + sweetness * 28 }
-fn down(starch: Int) -> Int { 180 - starch * 17 }
+// A ring can be on any point, so the rows are far enough apart for a name to go between two rings.
+const step = 28
+const ring_radius = 7.5
+
+fn across(sweetness: Int) -> Int { 34 + sweetness * step }
+fn down(starch: Int) -> Int { 290 - starch * step }
 
 pub view FlavorMap(flavors: [Flavor], caption: Str) {
+  order = session.open_order
+
   <figure class="flavor-map">
-    <svg viewBox="0 0 326 208" role="img" aria-label="A chart of sweetness and starch">
+    <svg viewBox="0 0 326 322" role="img" aria-label="A chart of sweetness and starch">
       <Axes/>
-      for i, flavor in flavors key i {
-        <circle class="mark" cx={across(flavor.sweetness)} cy={down(flavor.starch)} r="11"/>
-      }
+      if order is some(open) { <FiveStars wish={open.host.wish()}/> }
       for customer in Customer.all {
         <g
           class="wish-{customer.name}"
+          class.host={order?.host == customer}
           transform="translate({across(customer.sweetness)} {down(customer.starch)})"
         >
-          <g transform="scale(0.55)"><Head customer={customer}/></g>
-          <text class="name" x="13" y="3">{customer.label}</text>
+          <g transform="scale(0.42)"><Head customer={customer}/></g>
+          <text class="name" y="17">{customer.label}</text>
         </g>
       }
+      for i, flavor in flavors key i {
+        <circle
+          class="mark"
+          cx={across(flavor.sweetness)}
+          cy={down(flavor.starch)}
+          r={ring_radius}
+        />
+      }
     </svg>
-    <figcaption>{caption}</figcaption>
+    <figcaption>
+      {caption}
+      if order is some(open) {
+        <b>"{open.host.label}'s {open.feast.name} takes seedless fruit in the diamond."</b>
+      }
+    </figcaption>
   </figure>
+}
+
+// The flavors within a point of a wish.
+view FiveStars(wish: Flavor) {
+  <path
+    class="five-stars"
+    d="M{across(wish.sweetness - 1)} {down(wish.starch)} l{step} -{step} l{step} {step} l-{step} {step}Z"
+  />
 }
 
 view Axes() {
@@ -38,10 +65,10 @@ view Axes() {
       d="M{across(level)} {down(0)} V{down(top_level)} M{across(0)} {down(level)} H{across(top_level)}"
     />
     if level % 2 == 0 {
-      <text x={across(level)} y={down(0) + 12}>"{level}"</text>
-      <text x={across(0) - 9} y={down(level) + 3}>"{level}"</text>
+      <text x={across(level)} y={down(0) + 18}>"{level}"</text>
+      <text x={across(0) - 15} y={down(level) + 3}>"{level}"</text>
     }
   }
-  <text x={across(5)} y="205">"Sweetness"</text>
-  <text transform="translate(10 {down(5)}) rotate(-90)">"Starch"</text>
+  <text x={across(5)} y="319">"Sweetness"</text>
+  <text transform="translate(8 {down(5)}) rotate(-90)">"Starch"</text>
 }

@@ -1,6 +1,7 @@
-import test_tabs { BrowserTab, css }
+import test_tabs { BrowserTab, css, wait }
 
-import ../helpers { open_after }
+import ../helpers { open_after, open_game, select_bed }
+import ../rules/wedding { wedding_game }
 
 with test_tabs
 
@@ -11,9 +12,38 @@ fn ring(tab: BrowserTab) -> List<Text> {
 test "the ring marks the guess until a tasting, and then sits one square to the right of Mina" {
   // Honey Finger is guessed at sweetness 9 and starch 4, and has 9 and 3. Mina wishes for 8 and 3.
   tab = open_after([])
-  expect ring(tab) == ["286", "112"]
+  expect ring(tab) == ["286", "178"]
   tab.click("Taste bed 1")
   tab.click("Back to the garden")
-  expect ring(tab) == ["286", "129"]
-  expect tab.attribute(css(".wish-mina"), "transform") == "translate(258 129)"
+  expect ring(tab) == ["286", "206"]
+  expect tab.attribute(css(".wish-mina"), "transform") == "translate(258 206)"
+}
+
+test "the host is picked out while the order is open" {
+  tab = open_game(wedding_game(29))
+  expect tab.texts(css(".flavor-map .host .name, .flavor-map b"))
+    == ["Tomas", "Tomas's wedding takes seedless fruit in the diamond."]
+
+  // It begins one square to the left of Tomas, who wishes for 3 and 5.
+  expect tab.attribute(css(".five-stars"), "d") == "M90 150 l28 -28 l28 28 l-28 28Z"
+  tab.click(css(".deliver"))
+  expect tab.count(css(".flavor-map .host, .five-stars")) == 0
+  expect open_after([]).count(css(".flavor-map .host, .five-stars")) == 0
+}
+
+test "no ring touches a name, in a forecast that has rings above, below and on the regulars" {
+  set_time_limit(2m)
+  tab = open_game(wedding_game(19))
+  tab.resize(each(360, 1366), 800)
+  select_bed(tab, 2)
+  tab.click("Cross")
+  tab.click(css("#partner-4"))
+  wait(1s)
+  rings = tab.count(css("dialog .mark"))
+  expect rings >= 10
+  names = Customer.all.map(one => tab.bounding_box(css("dialog .wish-{one.name} .name")))
+  for number in 1..=rings {
+    box = tab.bounding_box(css("dialog .mark:nth-of-type({number})"))
+    expect not names.any(name => name.overlaps(box))
+  }
 }
