@@ -1,18 +1,35 @@
-// Totals from the stall's sales.
+// Totals from the stall's sales and the feasts' orders.
 import ./calendar { Month }
+import ./feasts { Delivery, Feast }
 import ./game { Sale }
 import ./notebook { VarietyId }
 
-pub fn takings_in(sales: [Sale], month: Month) -> Int {
-  sales.filter(sale => sale.month == month).sum(sale => sale.coins)
+// What one bunch earned, whether it was sold or delivered.
+data Payment { month: Month, variety: VarietyId, coins: Int }
+
+fn payments(sales: [Sale], deliveries: [Delivery]) -> List<Payment> {
+  sales.map(it => Payment { month: it.month, variety: it.variety, coins: it.coins })
+    + deliveries.map(it => Payment { month: it.month, variety: it.variety, coins: it.coins })
 }
 
-pub fn earned_by(sales: [Sale], variety: VarietyId) -> Int {
-  sales.filter(sale => sale.variety == variety).sum(sale => sale.coins)
+// A prize comes with its order's last delivery.
+fn prize_month(feast: Feast, deliveries: [Delivery]) -> Month? {
+  if not feast.is_filled_by(deliveries) { return none }
+  deliveries.last_where(delivery => feast.covers(delivery.month))?.month
 }
 
-pub fn best_seller(sales: [Sale]) -> VarietyId? {
-  sales.max_by(sale => earned_by(sales, sale.variety))?.variety
+pub fn takings_in(sales: [Sale], deliveries: [Delivery], month: Month) -> Int {
+  won = Feast.all.filter(feast => prize_month(feast, deliveries) == month)
+  payments(sales, deliveries).filter(paid => paid.month == month).sum(paid => paid.coins)
+    + won.sum(feast => Int(feast.prize))
+}
+
+pub fn earned_by(sales: [Sale], deliveries: [Delivery], variety: VarietyId) -> Int {
+  payments(sales, deliveries).filter(paid => paid.variety == variety).sum(paid => paid.coins)
+}
+
+pub fn best_seller(sales: [Sale], deliveries: [Delivery]) -> VarietyId? {
+  payments(sales, deliveries).max_by(paid => earned_by(sales, deliveries, paid.variety))?.variety
 }
 
 test "the best seller earned the most in all, and not in one sale" {
@@ -22,7 +39,20 @@ test "the best seller earned the most in all, and not in one sale" {
     Sale { month: 3, customer: :mina, variety: 5, coins: 24 },
   ]
 
-  expect [1, 2, 3].map(month => takings_in(sales, month)) == [102, 0, 24]
-  expect best_seller(sales) == 5 and earned_by(sales, 5) == 66
-  expect best_seller([]) is none
+  expect [1, 2, 3].map(month => takings_in(sales, [], month)) == [102, 0, 24]
+  expect best_seller(sales, []) == 5 and earned_by(sales, [], 5) == 66
+  expect best_seller([], []) is none
+}
+
+test "a prize counts in its month's takings, but not in a variety's earnings" {
+  sales = [Sale { month: 8, customer: :mina, variety: 5, coins: 42 }]
+  deliveries = [
+    Delivery { month: 8, variety: 5, hands: 6, coins: 60 },
+    Delivery { month: 9, variety: 4, hands: 6, coins: 60 },
+    Delivery { month: 10, variety: 6, hands: 4, coins: 40 },
+  ]
+
+  expect [8, 9, 10].map(month => takings_in(sales, deliveries, month)) == [102, 110, 40]
+  expect [4, 5, 6].map(id => earned_by(sales, deliveries, id)) == [60, 102, 40]
+  expect best_seller(sales, deliveries) == 5
 }

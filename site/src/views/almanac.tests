@@ -2,6 +2,7 @@ import test_tabs { css }
 
 import ../helpers { open_after, open_game }
 import ../rules/gardener { play_until }
+import ../rules/wedding { wedding_game }
 
 with test_tabs
 
@@ -34,4 +35,26 @@ test "the total taken includes what was spent on clearing two beds" {
   tab = open_game(game)
   tab.click("Takings")
   expect tab.is_visible("Coins taken each month: {game.coins + 160} in all, before spending.")
+}
+
+test "takings count deliveries and the prize, and the chart's scale grows to fit them" {
+  tab = open_game(wedding_game(29))
+  tab.click("Takings")
+  expect tab.texts(css(".takings [text-anchor=end]")) == ["0", "80", "160", "240"]
+  tab.click(css(".deliver"))
+  tab.click("Back to the garden")
+  expect tab.texts(css(".figures li"))[26..]
+    == ["Month 27: 60 coins", "Month 28: 0 coins", "Month 29: 260 coins"]
+  expect tab.is_visible("Coins taken each month: 390 in all, before spending.")
+  expect tab.texts(css(".takings [text-anchor=end]")) == ["0", "100", "200", "300"]
+  expect [27, 29].filter_map(month => tab.attribute(css(".month-{month}"), "height"))
+    == ["24", "104"]
+}
+
+test "a variety's earnings count its deliveries, without the prize" {
+  var game = wedding_game(29)
+  game.play(:deliver(5))
+  tab = open_game(game)
+  tab.click("Your varieties")
+  expect tab.texts(css(".almanac tbody tr > :last-child")) == ["0", "0", "0", "0", "0", "10", "180"]
 }

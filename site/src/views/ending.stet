@@ -52,7 +52,9 @@ pub view Ending() {
         }
       </p>
     </hgroup>
-    if best_seller(session.game.sales) is some(id) { <BestSeller id={id}/> }
+    if best_seller(session.game.sales, session.game.deliveries) is some(id) {
+      <BestSeller id={id}/>
+    }
     <Takings/>
     <div class="dialog-buttons">
       <button on.click={session.close_overlay()}>"Look around"</button>
@@ -63,6 +65,7 @@ pub view Ending() {
 
 view BestSeller(id: VarietyId) {
   variety = session.game.variety(id)
+  earned = earned_by(session.game.sales, session.game.deliveries, id)
 
   <div class="best-seller">
     <CutBanana fruit={variety.fruit()} peel_hue={peel_hue(variety.genome)}/>
@@ -70,7 +73,7 @@ view BestSeller(id: VarietyId) {
       <h3>"Your best seller"</h3>
       <p class="name"><b>{variety.name}</b> <Beads sets={variety.genome}/></p>
       <p class="story">
-        "{origin_of(variety)}. It earned {earned_by(session.game.sales, id).with_commas()}, "
+        "{origin_of(variety)}. It earned {earned.with_commas()}, "
         if is_fertile(variety.genome) {
           "seeds and all."
         } else {

@@ -1,30 +1,34 @@
-// A bar chart of each month's sales, which marks where the blights began.
+// A bar chart of each month's takings, which marks where the blights began.
 import ../rules/accounts { takings_in }
 import ../rules/blight { blights_in }
 import ../rules/calendar { Month, last_month }
 import ../session
 
-// Four customers can't pay more than 240 coins in a month.
-const scale_marks = [0, 80, 160, 240]
+live by_month = List.filled_by(
+  session.game.month,
+  i => takings_in(session.game.sales, session.game.deliveries, i + 1),
+)
+
+// The scale has three steps. Four customers can't pay more than 240 coins, but a feast can.
+live scale_step = max(80, (@by_month.max() else 0).ceil_div(60) * 20)
 
 fn across(month: Int) -> Int { 20 + month * 19 }
-fn down(coins: Int) -> F64 { 142.0 - F64(coins) / 2.0 }
+fn down(coins: Int) -> F64 { 142.0 - F64(coins) * 40.0 / F64(@scale_step) }
 
 fn in_words(month: Month) -> Text {
-  "Month {month}: {takings_in(session.game.sales, month).with_noun("coin", "coins")}"
+  "Month {month}: {@by_month[month - 1].with_noun("coin", "coins")}"
 }
 
 pub view Takings() {
-  total = session.game.sales.sum(sale => sale.coins)
-
   <figure class="takings">
     <svg viewBox="0 0 610 160" role="img" aria-label="Coins taken each month">
-      for coins in scale_marks {
+      for mark in 0..=3 {
+        coins = mark * @scale_step
         <path class="rule" d="M28 {down(coins)} H602"/>
         <text x="23" y={down(coins) + 3.5} text-anchor="end">"{coins}"</text>
       }
       for month in 1..=session.game.month {
-        coins = takings_in(session.game.sales, month)
+        coins = @by_month[month - 1]
         <rect
           class="month-{month}"
           x={across(month) - 7}
@@ -46,7 +50,7 @@ pub view Takings() {
       }
     </svg>
     <figcaption>
-      "Coins taken each month: {total.with_commas()} in all, before spending."
+      "Coins taken each month: {@by_month.sum().with_commas()} in all, before spending."
     </figcaption>
   </figure>
 }

@@ -46,7 +46,7 @@ fn entry_for(id: VarietyId) -> Entry {
     starch: fruit?.flavor.starch,
     seeds: fruit?.seeds,
     beds: session.game.plants_of(id),
-    earned: earned_by(session.game.sales, id),
+    earned: earned_by(session.game.sales, session.game.deliveries, id),
   }
 }
 
