@@ -4,7 +4,7 @@ import widgets/tooltips
 
 import ./keys
 import ./rules/calendar { weather_in }
-import ./rules/market { bunches_at_stake }
+import ./rules/market { bunches_at_stake, is_order_at_stake }
 import ./session
 import ./views/almanac { Almanac }
 import ./views/bed_panel { BedPanel }
@@ -20,9 +20,9 @@ import ./views/tasting { Tasting }
 import ./views/top_bar { TopBar }
 import ./views/tray { Tray }
 
-// No button or key ends a month until it has found no bunch at stake, or the player has said yes.
+// No button or key ends a month until it has found nothing at stake, or the player has said yes.
 claim before session.play(move) {
-  move != :end_month or bunches_at_stake returned 0 or dialog.confirm returned true
+  move != :end_month or (bunches_at_stake returned 0 and is_order_at_stake returned false) or dialog.confirm returned true
 }
 
 view Page() {

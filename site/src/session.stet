@@ -7,7 +7,7 @@ import widgets/toasts
 import ./rules/blight { Blight }
 import ./rules/feasts { Feast, feast_in }
 import ./rules/game { Game }
-import ./rules/market { bunches_at_stake }
+import ./rules/market { bunches_at_stake, is_order_at_stake }
 import ./rules/moves { BedId, Move }
 import ./rules/notebook { VarietyId }
 
@@ -99,10 +99,11 @@ pub action end_month() {
   // A move is made on the newest save, which this tab may not have heard of.
   @saved.read_again()
   bunches = bunches_at_stake(@game)
-  if bunches > 0 {
+  is_wanted = is_order_at_stake(@game)
+  if bunches > 0 or is_wanted {
     is_sure = await confirm(
       "End the game now?",
-      detail: "{bunches.with_noun("bunch", "bunches")} could still be sold.",
+      detail: what_is_at_stake(bunches, is_wanted),
       accept: "End the game",
       decline: "Keep selling",
     )
@@ -114,6 +115,13 @@ pub action end_month() {
   for blight in Blight.all {
     if blight.arrives == @game.month { show(:outbreak(blight)) }
   }
+}
+
+fn what_is_at_stake(bunches: Int, is_wanted: Bool) -> Text {
+  var lines = List<Text>()
+  if bunches > 0 { lines.push("{bunches.with_noun("bunch", "bunches")} could still be sold.") }
+  if is_wanted { lines.push("The wedding would still take a bunch.") }
+  lines.join(" ")
 }
 
 pub fn take_back() {

@@ -56,3 +56,13 @@ pub fn bunches_at_stake(game: Game) -> Int {
   waiting = game.customers().count(customer => game.sale_to(customer) is none)
   min(ripe, waiting)
 }
+
+// Whether the order would take a ripe bunch, tasted or not, and never will if this month is ended.
+pub fn is_order_at_stake(game: Game) -> Bool {
+  order = game.open_order() else return false
+  game.month == last_month and game.beds.any(
+    bed => bed is :planted(plant)
+      and plant.stage == :ripe
+      and order.host.stars(game.variety(plant.variety).fruit()) == 5
+  )
+}

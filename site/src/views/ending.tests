@@ -2,9 +2,11 @@ import json
 import test_tabs { css, open_tab, wait }
 
 import ../helpers { open_after, open_game, saved_game }
+import ../rules/deliveries { birthday_game }
 import ../rules/game { Game }
 import ../rules/gardener { play_until }
 import ../rules/moves { Move }
+import ../rules/wedding { wedding_game }
 
 test "exactly the land's price is enough" {
   expect headline(0) == "The land is yours"
@@ -143,4 +145,46 @@ test "a tab that slept through another's moves still asks, and its stale yes doe
   tab.store(:local, "game", json.encode(game), is_heard: false)
   tab.click("End the game")
   expect saved_game(tab) == game
+}
+
+test "with no customer left, Count the coins asks just while the wedding would take a bunch"
+    with test_tabs {
+  var game = wedding_game(30)
+  for bed in 1..4 { game.play(:taste(bed)) }
+  for bed in 0..4 { game.play(:sell(bed, game.customers()[bed])) }
+  tab = open_game(game)
+  tab.click("Count the coins")
+  expect tab.texts(css("dialog p")) == ["The wedding would still take a bunch."]
+  tab.click("Keep selling")
+  expect saved_game(tab) == game
+  wait(1s)
+  for target in [css(".deliver"), "Back to the garden"] { tab.click(target) }
+  expect saved_game(tab).coins == game.coins + 260
+  expect saved_game(tab).plant_in(4)?.stage == :ripe
+  tab.click("Count the coins")
+  expect saved_game(tab).is_over
+}
+
+test "the question tells of an untasted bunch that the wedding would take, beside the count"
+    with test_tabs {
+  // Bed 1's bunch is gone, so only bed 6's would do.
+  var game = wedding_game(25)
+  game.play(:dig_up(0))
+  while game.month < 30 { game.play(:end_month) }
+  expect game.refusal(:deliver(5)) == :untasted
+  has_dug = each(false, true)
+  if has_dug { game.play(:dig_up(5)) }
+  tab = open_game(game)
+  tab.press("n")
+  wanted = if has_dug { "" } else { " The wedding would still take a bunch." }
+  expect tab.texts(css("dialog p")) == ["4 bunches could still be sold.{wanted}"]
+  tab.click("End the game")
+  expect saved_game(tab).is_over and saved_game(tab).deliveries == game.deliveries
+}
+
+test "an earlier feast's last month ends without a question" with test_tabs {
+  tab = open_game(birthday_game(9))
+  expect tab.count(css(".deliver")) == 1
+  tab.press("n")
+  expect saved_game(tab).month == 10
 }
