@@ -22,7 +22,9 @@ import ./views/tray { Tray }
 
 // No button or key ends a month until it has found nothing at stake, or the player has said yes.
 claim before session.play(move) {
-  move != :end_month or (bunches_at_stake returned 0 and is_order_at_stake returned false) or dialog.confirm returned true
+  move != :end_month
+    or (bunches_at_stake returned 0 and is_order_at_stake returned false)
+    or dialog.confirm returned true
 }
 
 view Page() {

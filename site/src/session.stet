@@ -12,7 +12,13 @@ import ./rules/moves { BedId, Move }
 import ./rules/notebook { VarietyId }
 
 // A dialog that covers the garden.
-pub type Overlay = tasting(VarietyId) | crossing(BedId) | tray | outbreak(Blight) | celebration(Feast) | ending
+pub type Overlay =
+  | tasting(VarietyId)
+  | crossing(BedId)
+  | tray
+  | outbreak(Blight)
+  | celebration(Feast)
+  | ending
 
 pub var selected_bed: BedId = 0
 pub var overlay: Overlay? = none
@@ -119,7 +125,10 @@ pub action end_month() {
 
 fn what_is_at_stake(bunches: Int, is_wanted: Bool) -> Text {
   var lines = List<Text>()
-  if bunches > 0 { lines.push("{bunches.with_noun("bunch", "bunches")} could still be sold.") }
+  if bunches > 0 {
+    lines.push("{bunches.with_noun("bunch", "bunches")} could still be sold.")
+  }
+
   if is_wanted { lines.push("The wedding would still take a bunch.") }
   lines.join(" ")
 }

@@ -4,6 +4,7 @@ import ./fruit { fruit_of }
 import ./game { Game }
 import ./genetics { Genome, is_fertile, possible_children }
 import ./market { best_offer }
+import ./marks { mark_for }
 import ./moves { BedId, Move, every_bed }
 
 // A gardener keeps the ancestors until there's a healthy seedless plant in this month or later.
@@ -32,6 +33,49 @@ pub fn play_until(seed: u32, foresight: Foresight, month: Int) -> Game {
   }
 
   game
+}
+
+// This gardener also breeds for each order. Returns the game with month 30's bunches gone.
+pub fn play_for_feasts(seed: u32) -> Game {
+  var game = Game(seed)
+  loop {
+    for bed in every_bed {
+      for move in [Move.taste(bed), :deliver(bed)] { attempt(edit game, move) }
+    }
+
+    sell_everything(edit game)
+    if game.month == 30 { return game }
+    for bed in every_bed { attempt(edit game, :clear(bed)) }
+    if not has_healthy_crop(game) { breed(edit game) }
+    if game.open_order() is some(order) { breed_for(edit game, order.recipe) }
+    for bed in every_bed.sorted_by(bed => -bed_worth(game, bed)) {
+      if game.plant_in(bed)?.water == 0 { attempt(edit game, :water(bed)) }
+      spread(edit game, bed, keeps_parents: game.month < 19 or game.open_order() is not none)
+    }
+
+    for bed in every_bed.sorted_by(bed => -bed_worth(game, bed)) { attempt(edit game, :water(bed)) }
+    attempt(edit game, :end_month)
+  }
+}
+
+// Crosses two marked parents if they can give the recipe, and otherwise breeds the missing one.
+fn breed_for(edit game: Game, recipe: Genome) {
+  marked = every_bed.filter(
+    bed => game.genome_in(bed) is some(sets) and mark_for(sets, recipe) is not none
+  )
+  if marked.any(bed => game.genome_in(bed)?.size == 3) { return }
+  small = marked.first_where(bed => game.genome_in(bed)?.size == 2) else return
+  large = marked.first_where(bed => game.genome_in(bed)?.size == 4)
+  (mother, father) = if large is some(bed) { (small, bed) } else { (BedId(1), BedId(3)) }
+  for bed in [mother, father] {
+    if game.plant_in(bed)?.water == 0 { attempt(edit game, :water(bed)) }
+  }
+
+  attempt(edit game, :cross(mother, father))
+  id = game.tray.first_where(id => mark_for(game.variety(id).genome, recipe) is not none)
+    else return
+  bed = make_room(edit game, Int.max_value(), keeps_parents: true) else return
+  attempt(edit game, :plant_seedling(id, bed))
 }
 
 fn attempt(edit game: Game, move: Move) {

@@ -1,11 +1,16 @@
 // What the bunches in a garden would fetch, and what the player is saving up for.
 import ./calendar { last_month }
 import ./customers { Customer, Stars }
+import ./feasts { Feast }
 import ./game { Game }
 import ./moves { BedId, every_bed }
 
 // The player wins by ending the last month with this many coins.
 pub const land_price = 1500
+
+pub fn is_master_breeder(game: Game) -> Bool {
+  game.coins >= land_price and Feast.all.all(feast => game.has_filled(feast))
+}
 
 pub data Offer { bed: BedId, name: Text, stars: Stars, coins: Int }
 
@@ -60,9 +65,10 @@ pub fn bunches_at_stake(game: Game) -> Int {
 // Whether the order would take a ripe bunch, tasted or not, and never will if this month is ended.
 pub fn is_order_at_stake(game: Game) -> Bool {
   order = game.open_order() else return false
-  game.month == last_month and game.beds.any(
-    bed => bed is :planted(plant)
-      and plant.stage == :ripe
-      and order.host.stars(game.variety(plant.variety).fruit()) == 5
-  )
+  game.month == last_month
+    and game.beds.any(
+      bed => bed is :planted(plant)
+        and plant.stage == :ripe
+        and order.host.stars(game.variety(plant.variety).fruit()) == 5
+    )
 }

@@ -1,4 +1,5 @@
-import ./gardener { Foresight, play_until }
+import ./accounts { takings_in }
+import ./gardener { Foresight, play_for_feasts, play_until }
 
 test "a customer's best offer is for the bunch that they like most, and is what they pay" {
   var game = Game(0)
@@ -43,4 +44,14 @@ test "as many bunches are at stake in month 30 as can then be sold" (seed: u32, 
   }
 
   expect left == 0
+}
+
+test "breeding for the feasts can make a Master Breeder in every valley, and the takings add up" {
+  valley = each(0..8)
+  game = play_for_feasts(u32([8, 1, 82, 179, 28, 29, 46, 31][valley]))
+  expect Int(game.valley()) == valley and is_master_breeder(game)
+
+  // Clearing two beds is all that this gardener pays for.
+  takings = List.filled_by(30, i => takings_in(game.sales, game.deliveries, i + 1))
+  expect takings.sum() == game.coins + 160
 }

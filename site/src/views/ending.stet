@@ -1,16 +1,19 @@
 // How the thirty months turned out.
+import icons { Icon }
 import widgets/dialog
 
 import ../art/banana_plant { peel_hue }
 import ../art/cut_banana { CutBanana }
-import ../art/people { Person }
+import ../art/people { Head, Person }
 import ../double_press
 import ../rules/accounts { best_seller, earned_by }
 import ../rules/customers { Customer }
+import ../rules/feasts { Feast }
 import ../rules/genetics { is_fertile }
-import ../rules/market { land_price }
+import ../rules/market { is_master_breeder, land_price }
 import ../rules/notebook { VarietyId }
 import ../session
+import ./order_card { title_of }
 import ./plant_card { origin_of }
 import ./sets { Beads }
 import ./takings { Takings }
@@ -52,6 +55,7 @@ pub view Ending() {
         }
       </p>
     </hgroup>
+    <Feasts/>
     if best_seller(session.game.sales, session.game.deliveries) is some(id) {
       <BestSeller id={id}/>
     }
@@ -61,6 +65,29 @@ pub view Ending() {
       <button class="primary" on.click={session.start_over()}>"Play again"</button>
     </div>
   </dialog.Dialog>
+}
+
+view Feasts() {
+  if is_master_breeder(session.game) {
+    <p class="master">
+      <Icon name={icons.award}/> <b>"Master Breeder"</b> "The land, and all three feasts."
+    </p>
+  }
+  <ul class="feasts" aria-label="Feasts">
+    for feast in Feast.all {
+      order = session.game.order_for(feast)
+      is_filled = session.game.has_filled(feast)
+      <li class.filled={is_filled}>
+        <svg viewBox="-26 -30 52 52" aria-hidden="true">
+          <Head customer={order.host} mood={if is_filled { 5 } else { 1 }}/>
+        </svg>
+        <span>{title_of(order)}</span>
+        <b>
+          if is_filled { "Filled" } else { "Missed" }
+        </b>
+      </li>
+    }
+  </ul>
 }
 
 view BestSeller(id: VarietyId) {

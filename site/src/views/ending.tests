@@ -1,11 +1,12 @@
 import json
-import test_tabs { css, open_tab, wait }
+import test_tabs { BrowserTab, css, open_tab, wait }
 
 import ../helpers { open_after, open_game, saved_game }
 import ../rules/deliveries { birthday_game }
 import ../rules/game { Game }
-import ../rules/gardener { play_until }
+import ../rules/gardener { play_for_feasts, play_until }
 import ../rules/moves { Move }
+import ../rules/saving { before_feasts }
 import ../rules/wedding { wedding_game }
 
 test "exactly the land's price is enough" {
@@ -187,4 +188,47 @@ test "an earlier feast's last month ends without a question" with test_tabs {
   expect tab.count(css(".deliver")) == 1
   tab.press("n")
   expect saved_game(tab).month == 10
+}
+
+fn ending_of(take game: Game) -> BrowserTab {
+  while not game.is_over { game.play(:end_month) }
+  tab = open_game(game)
+  tab.click("See the result")
+  tab
+}
+
+test "the ending shows each feast as filled or missed, and a best seller that was delivered"
+    with test_tabs {
+  var game = wedding_game(29)
+  game.play(:deliver(5))
+  tab = ending_of(game)
+  expect tab.texts(css(".feasts b")) == ["Missed", "Missed", "Filled"]
+  expect tab.texts(css(".feasts .filled span")) == ["Tomas's wedding"]
+  expect not tab.has_text(css("dialog"), "Master Breeder")
+  expect tab.texts(css(".best-seller b")) == ["Velvet Canoe"]
+  expect tab.has_text(css(".story"), "It earned 180,")
+}
+
+test "a game from before there were feasts has missed them, and its card says so" with test_tabs {
+  tab = ending_of(json.decode<Game>(before_feasts))
+  expect tab.texts(css(".feasts b")) == ["Missed", "Missed", "Missed"]
+  tab.click("Look around")
+  expect tab.texts(css(".terms > *")) == ["Missed", "Last month: 30"]
+}
+
+test "a Master Breeder needs the land and all three feasts" with test_tabs {
+  (seed, coins, missed) = each<(u32, Int, Text?)>(
+    (1, 1500, none),
+    (1, 1499, none),
+    (13, 1500, "birthday"),
+    (5, 1500, "festival"),
+    (0, 1500, "wedding"),
+  )
+
+  game = play_for_feasts(seed)
+  saved = json.encode(game).replace("\"coins\":{game.coins},", "\"coins\":{coins},")
+  tab = ending_of(json.decode<Game>(saved))
+  expect tab.texts(css(".feasts b")).map(outcome => outcome == "Missed")
+    == Feast.all.map(feast => missed == feast.name)
+  expect tab.has_text(css("dialog"), "Master Breeder") == (coins == 1500 and missed is none)
 }
