@@ -58,3 +58,11 @@ test "a variety's earnings count its deliveries, without the prize" {
   tab.click("Your varieties")
   expect tab.texts(css(".almanac tbody tr > :last-child")) == ["0", "0", "0", "0", "0", "10", "180"]
 }
+
+test "the guide gives each feast's terms" {
+  expect open_after([]).texts(css(".about-feasts li")) == [
+    "Birthday: 12 hands in months 2 to 9, for a prize of 50.",
+    "Festival: 12 hands in months 10 to 18, for a prize of 100.",
+    "Wedding: 18 hands in months 19 to 30, for a prize of 200.",
+  ]
+}

@@ -4,6 +4,7 @@ import widgets/shortcuts
 import ../keys
 import ../rules/calendar { Weather, last_month }
 import ../rules/customers { coins_a_hand }
+import ../rules/feasts { Feast }
 import ../rules/game { cans_a_month }
 import ../rules/genetics { Genome, cross }
 import ../rules/market { land_price }
@@ -28,7 +29,7 @@ pub view Guide() {
     <article>
       <h2>"Grow"</h2>
       <p>
-        "A seedling fruits in three months and a side shoot in two, and each fruits again two months after you sell its bunch."
+        "A seedling fruits in three months and a side shoot in two, and each fruits again two months after you sell or deliver its bunch."
       </p>
       <p>
         "A dry plant won't grow, cross or give a shoot. You have {cans_a_month} cans a month, and each fills a bed."
@@ -53,6 +54,31 @@ pub view Guide() {
       </p>
       <p>
         "Side shoots are exact copies, so they all sicken together. Every bed that you leave to a seedy ancestor is insurance."
+      </p>
+    </article>
+    <article class="about-feasts">
+      <h2>"Fill the feasts"</h2>
+      <p>
+        "Three regulars will each order bananas for a feast. Deliver any ripe, tasted bunch that the host gives five stars, even when they aren't at the stall. It earns their usual price, and the one that fills the order also wins the prize."
+      </p>
+      <ul>
+        for feast in Feast.all {
+          <li>
+            "{feast.label}: {feast.hands_wanted} hands in months {feast.opens} to {feast.closes}, for a prize of {feast.prize}."
+          </li>
+        }
+      </ul>
+      <p>
+        "If you miss an order, you keep what its bunches earned. Fill all three and buy the land, and you're a Master Breeder."
+      </p>
+    </article>
+    <article>
+      <h2>"Follow a recipe"</h2>
+      <p>
+        "Each host gives a recipe: three sets that earn their five stars, and resist every blight that has come. A plant with those sets is marked Recipe, and one that could be its parent is marked Parent. Cross a Parent that has two sets with one that has four."
+      </p>
+      <p>
+        "The wedding's recipe takes two generations. First cross {ancestors[2].name} with {ancestors[3].name}, for a Parent with a set from each."
       </p>
     </article>
     <article class="keys wide-only">

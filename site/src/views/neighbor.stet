@@ -11,7 +11,7 @@ const small_talk: List<Text> = [
   "No one banana pleases everybody. Grow a sweet one and a starchy one.",
   "Four sets crossed with four give four. That's how to get Toffee and Butter into one parent.",
   "A dry plant stops growing, but it never dies. Save your cans for the ones that pay.",
-  "A plant won't start its next bunch until you sell the ripe one.",
+  "A plant won't start its next bunch until you sell or deliver the ripe one.",
   "A fertile child can stand in for both its parents and save you a bed. It has only half their sets, mind.",
 ]
 
