@@ -31,8 +31,16 @@ pub fn Feast.is_filled_by(self, deliveries: [Delivery]) -> Bool {
   @hands_from(deliveries) >= @hands_wanted
 }
 
+fn Feast.prize_for(self, deliveries: [Delivery]) -> Int {
+  if @is_filled_by(deliveries) { @prize } else { 0 }
+}
+
 pub fn prizes_for(deliveries: [Delivery]) -> Int {
-  Feast.all.sum(feast => if feast.is_filled_by(deliveries) { Int(feast.prize) } else { 0 })
+  claim 0 <= result <= 350
+
+  Feast.birthday.prize_for(deliveries)
+    + Feast.festival.prize_for(deliveries)
+    + Feast.wedding.prize_for(deliveries)
 }
 
 // A seedless banana has one set from an ancestor with two, and a pair from those with four.

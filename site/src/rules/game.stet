@@ -235,6 +235,11 @@ fn Game.deliver(edit self, bed: BedId) {
   hands = plant.hands()
   coins = host.price(fruit, hands)
   @deliveries.push(Delivery { month: @month, variety: plant.variety, hands, coins })
+  prove every other: Feast {
+    other.hands_from(@deliveries)
+      == other.hands_from(old @deliveries) + (if other == feast { hands } else { 0 })
+  }
+
   @coins += coins
   if feast.is_filled_by(@deliveries) { @coins += feast.prize }
   @beds[bed] = :planted(Plant { ..plant, stage: :resting })

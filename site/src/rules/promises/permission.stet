@@ -51,6 +51,12 @@ pub spec fn is_filled(game: Game, feast: Feast) -> Bool {
   hands_delivered(game, feast) >= if feast == :wedding { 18 } else { 12 }
 }
 
+// The card and the ending go by these two functions.
+pub proof fn the_tally_is_true(game: Game, feast: Feast) {
+  claim feast.hands_from(game.deliveries) == hands_delivered(game, feast)
+  claim game.has_filled(feast) == is_filled(game, feast)
+}
+
 // This month's order is unfilled, and its host gives five stars to the bed's fruit.
 pub spec fn is_wanted(game: Game, bed: BedId) -> Bool {
   feast_of(game.month) is some(feast)
@@ -84,6 +90,8 @@ spec fn is_allowed(game: Game, move: Move) -> Bool {
 
 pub proof fn a_move_is_accepted_just_when_it_is_allowed(game: Game, move: Move) {
   claim (after(game, move) is not none) == (not game.is_over and is_allowed(game, move))
+
+  if feast_of(game.month) is some(feast) { the_tally_is_true(game, feast) }
 }
 
 // The page enables its buttons by `Game.refusal`.
