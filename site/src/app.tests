@@ -3,6 +3,7 @@ import test_tabs { BrowserTab, css, wait }
 import ./helpers { first_harvest, open_after, open_game, select_bed }
 import ./rules/gardener { play_until }
 import ./rules/moves { Move }
+import ./rules/wedding { wedding_game }
 
 with test_tabs
 
@@ -59,6 +60,11 @@ test "random presses don't break the page, early or late in a game" {
   set_time_limit(2m)
   tab = open_game(play_until(2, :expects_both_blights, each(1, 9, 18, 29)))
   tab.run_random_steps(40)
+}
+
+test "random presses don't break the page while an order can be filled" {
+  set_time_limit(2m)
+  open_game(wedding_game(29)).run_random_steps(40)
 }
 
 test "a question's heading doesn't run into the line below it" {
