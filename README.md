@@ -7,8 +7,9 @@ coins that will buy the land.
 Taste a ripe plant, and sell its bunch to someone at the stall. Pick a plant with two chromosome
 sets and cross it with one that has four, for seedlings that are seedless and sterile. Keep them
 watered, and spread the best by side shoots. Think twice before you dig up their seedy ancestors,
-since leaf blight is coming. Leela next door suggests each step, and the almanac below the garden
-has the details and the keys. The game is saved in the browser after every move.
+since leaf blight is coming. Three regulars will order bananas for feasts, each with a recipe to
+breed toward. Leela next door suggests each step, and the almanac below the garden has the details
+and the keys. The game is saved in the browser after every move.
 
 It's written in Stet, whose pages are experimental. It has been tried only in Chromium.
 
@@ -62,6 +63,19 @@ These are **proved** for every game and every move. Most of the claims are in
   and seeds, whatever plants bore them. More hands, fewer seeds or a flavor nearer to their wish
   never earns less. A hand earns 1 to 10 coins, at most 4 if it has seeds, and 10 just when it's
   seedless and within a point of the wish.
+- **Recipes** (recipes.stet). A game's three hosts differ, and no move changes an order. Every
+  recipe earns five stars from its host, and resists every blight that has come when it opens. The
+  first two are children of two ancestors. The wedding's is a grandchild, with one set of Elephant
+  Horn's and one of Red Aunty's, and no child of two ancestors would both please its host and
+  resist both blights.
+- **Delivering** (delivering.stet). An unfilled order takes a ripe, tasted bunch in its own months
+  just when its host gives five stars, so the answer depends only on the fruit. The bunch earns 10
+  coins a hand, as was offered, and counts for its hands. Over any run of moves, a prize is paid
+  once if they fill the order, and otherwise not at all. A bed whose bunch has been sold or
+  delivered has none to sell or deliver for the rest of the month.
+- **Marks** (marking.stet). A plant is marked as the recipe just when it has those three sets, and
+  both parents of such a plant are marked as parents. The forecast's chance of a mark is the share
+  of its possible children that have one. That no other plant is marked as a parent is only tested.
 - **Every move** (permission.stet, changes.stet). A move is accepted just when the rules allow it,
   and changes only what it should of the beds, notebook, tray, coins, barrel and calendar. No
   variety's sets or parents ever change. A refused move changes nothing, no move panics, and your
@@ -70,8 +84,10 @@ These are **proved** for every game and every move. Most of the claims are in
   water only if that's all it lacks, and the barrel has enough.
 - **The last month** (closing.stet, and app.stet). A bunch is at stake just when it's month 30, one
   is ripe, and a customer is waiting. With none at stake, the game can't end while a sale is
-  possible, even after a tasting. No button or key ends a month until it has found none at stake,
-  or you've said yes. That it looks at the newest save, and the number it shows, are only tested.
+  possible, even after a tasting. The same goes for the wedding and a delivery: it's at stake just
+  when it's month 30 and it would take a ripe bunch, tasted or not. No button or key ends a month
+  until it has found neither at stake, or you've said yes. That it looks at the newest save, and
+  what the question says, are only tested.
 - **Leela's advice** (advising.stet). She suggests breeding or planting only while it could bear
   fruit by month 30, given parents that are ready. She sends you to the forager only up to month 21,
   and only if no parent in a bed or the tray would do. She says that the fee is unlikely to pay only
@@ -80,28 +96,32 @@ These are **proved** for every game and every move. Most of the claims are in
   and about there being a seedless, resistant seedling in the tray.
 
 Apart from that one claim about the page, **the proofs stop** at `Game.play` and the functions that
-work out offers, forecasts, advice and the bunches at stake. Undo and New game replace the whole
-game, so Undo can bring back a plant or return a seedling to the tray. The claims take the game's
-tables and its random numbers as given. They don't otherwise say which of several true reasons a
-refusal gives, so a side shoot may ask for water and then for a bed.
+work out orders, offers, marks, forecasts, advice and what's at stake. Undo and New game replace the
+whole game, so Undo can bring back a plant, return a seedling to the tray or take back a prize. The
+claims take the game's tables and its random numbers as given. They don't otherwise say which of
+several true reasons a refusal gives, so a side shoot may ask for water and then for a bed.
 
 A saved game is **checked when it's loaded**, and gives way to a new one if it has an ancestor with
 other sets, an impossible seedling, a planted variety in the tray, or more coins than that many
-sales could earn. An edit that passes those checks isn't noticed, since cheating doesn't matter.
+sales and deliveries could earn, with its prizes. An edit that passes those checks isn't noticed,
+since cheating doesn't matter. A save from before there were feasts has nothing delivered.
 
 These are **only tested**:
 
 - That the dice are fair and independent, by counting the seedlings of 2,400 games for each kind of
-  cross, and that customers and valleys vary.
+  cross, and that customers, valleys, hosts and recipes vary.
 - The opening garden, the weather, the figures for sets and wishes, a tasting's surprise, the number
   of seeds and hands, and the exact stars and prices between the limits above.
 - That in every valley two ancestors can have a seedless child that resists both blights.
 - The balance. In 16 games each, a simple gardener never buys the land without crossing, or after
-  digging up the ancestors at once. One who keeps them buys it at least 12 times.
-- That a game reads back as it was saved, and that one from the first release still loads.
+  digging up the ancestors at once. One who keeps them buys it at least 12 times. One who breeds
+  for the feasts can be Master Breeder in every valley.
+- The takings, a variety's earnings, and who is Master Breeder.
+- That a game reads back as it was saved, that older saves still load, and that the same seed and
+  moves give what they did before there were feasts.
 - What the page shows and does, and that it doesn't panic. That includes drawing the right beads,
-  offer or forecast, which advice Leela picks and her words for it, keeping a name, the ending,
-  Undo, double presses and playing in two tabs.
+  offer, mark or forecast, hiding an order until it opens, which advice Leela picks and her words
+  for it, keeping a name, the ending, Undo, double presses and playing in two tabs.
 
 ## Where the brief was silent
 
@@ -123,6 +143,9 @@ These are **only tested**:
 - Ending month 30 asks first just when a bunch is ripe, tasted or not, and a customer is waiting or
   the wedding would take it. It says how many could still be sold, if any, which is the fewer of the
   bunches and the customers, and whether the wedding would take one. A yes sells nothing.
+- The order's card offers the biggest bunch that it would take, and a bed's panel offers its own. A
+  filled order stays on the card until its last month ends, with all its hands, as in "19 of 18".
+- Leela's advice takes no notice of orders, and a delivery doesn't count as your first sale.
 - Tabs share one game. A yes to a question does nothing if another tab has moved since it was asked.
 
 ## The code
