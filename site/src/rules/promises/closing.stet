@@ -49,5 +49,4 @@ pub proof fn no_delivery_is_lost_unnoticed(game: Game, move: Move, bed: BedId) {
   claim after(tasted, :deliver(bed)) is none
 
   the_months_allowances_last_until_its_end(game, move)
-  the_order_is_at_stake_just_when_it_would_take_a_bunch(game)
 }
