@@ -75,7 +75,8 @@ These are **proved** for every game and every move. Most of the claims are in
   delivered has none to sell or deliver for the rest of the month.
 - **Marks** (marking.stet). A plant is marked as the recipe just when it has those three sets, and
   both parents of such a plant are marked as parents. The forecast's chance of a mark is the share
-  of its possible children that have one. That no other plant is marked as a parent is only tested.
+  of its possible children that have one, to the nearest percent. That no other plant is marked as a
+  parent is only tested.
 - **Every move** (permission.stet, changes.stet). A move is accepted just when the rules allow it,
   and changes only what it should of the beds, notebook, tray, coins, barrel and calendar. No
   variety's sets or parents ever change. A refused move changes nothing, no move panics, and your
