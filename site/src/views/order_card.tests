@@ -110,7 +110,7 @@ test "all of the card shows on a phone, and at every width up from there" {
     tab.resize(width, 780)
     expect not tab.overflows_horizontally(css(".order"))
     for part in [".host", ".recipe .beads", ".tally", ".terms", ".deliver"] {
-      box = tab.bounding_box(css(part))
+      box = tab.bounding_box(css(".order {part}"))
       expect box.width > 0.0 and box.x + box.width <= F64(width)
     }
   }
