@@ -39,6 +39,18 @@ It's written in Stet, whose pages are experimental. It has been tried only in Ch
   that has. A cross's forecast gives each seedling's chance of a mark.
 - Takings count deliveries and prizes. A variety's earnings count its deliveries, without prizes.
 
+## Tips
+
+- The first time that you sell a regular a variety to which they give five stars, they add a tip of
+  20 coins to the price, whatever the bunch's size. Each regular has their own first time.
+- A side shoot is the same variety. Each seedling is a new one, even if another has the same sets.
+- A regular never tips twice for one variety, or for less than five stars.
+- A sale pays just what its button showed, which is the price and any tip. The button in a
+  customer's bubble offers the bunch that earns most, tip included.
+- A delivery earns no tip, and doesn't use one up. Undo takes a tip back, and it can be earned again.
+- Takings and a variety's earnings count tips.
+- The sales in a save from before there were tips earned none, and count as first times.
+
 ## The rules that it keeps
 
 These are **proved** for every game and every move. Most of the claims are in
@@ -146,7 +158,8 @@ These are **only tested**:
   bunches and the customers, and whether the wedding would take one. A yes sells nothing.
 - The order's card offers the biggest bunch that it would take, and a bed's panel offers its own. A
   filled order stays on the card until its last month ends, with all its hands, as in "19 of 18".
-- Leela's advice takes no notice of orders, and a delivery doesn't count as your first sale.
+- Leela's advice takes no notice of tips or orders, except that her "Sell every bunch you can" says
+  "Sell or deliver" while an order is open. A delivery doesn't count as your first sale.
 - Tabs share one game. A yes to a question does nothing if another tab has moved since it was asked.
 
 ## The code
