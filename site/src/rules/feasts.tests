@@ -40,3 +40,20 @@ test "every order that a valley allows turns up, and a game's three hosts differ
       [34, 6, 1],
     ][valley]
 }
+
+test "the same seed gives the same orders as it did before there were tips" {
+  seed = each(0..8)
+  orders = Feast.all.map(feast => Game(u32(seed)).order_for(feast))
+  in_words = orders.map(it => "{it.host.label}: {it.recipe.map(set => set.name).join(" ")}")
+  expect in_words.join(", ")
+    == [
+      "Mina: nectar toffee lime, Leela: moss butter yam, Agnes: moss clay lime",
+      "Agnes: nectar plum reed, Tomas: stone toffee reed, Leela: stone butter lime",
+      "Mina: nectar plum lime, Ravi: stone toffee lime, Leela: stone butter lime",
+      "Mina: moss toffee plum, Leela: moss butter yam, Tomas: moss flour lime",
+      "Joseph: moss yam clay, Tomas: stone lime reed, Leela: stone clay toffee",
+      "Ravi: nectar flour butter, Agnes: moss plum reed, Joseph: stone flour reed",
+      "Agnes: moss toffee lime, Ravi: stone toffee lime, Tomas: moss flour lime",
+      "Tomas: moss flour clay, Ravi: stone toffee lime, Joseph: stone flour reed",
+    ][seed]
+}
