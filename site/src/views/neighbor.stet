@@ -44,6 +44,8 @@ fn in_words(advice: Advice) -> Text {
     :water => "A seedless plant is dry, and won't grow. Press its drops to water it."
     :wait => "Now it needs time. Keep a drop of water in its bed, and press Next month."
     :spread(id) => "{session.game.variety(id).name} is doing well, but it will never be a parent. If it sells well, copy it with side shoots."
+    :wind_down if session.open_order is not none =>
+      "It's too late to breed a new crop. Sell or deliver every bunch you can."
     :wind_down => "It's too late to breed a new crop. Sell every bunch you can."
     :farewell =>
       "That's the last of the chips. In another valley, other sets may hold the resistance."

@@ -1,8 +1,9 @@
 import test_tabs { css, wait }
 
-import ../helpers { first_harvest, open_after, open_game }
+import ../helpers { first_harvest, open_after, open_game, select_bed }
 import ../rules/gardener { play_until }
 import ../rules/moves { Move }
+import ../rules/wedding { wedding_game }
 
 with test_tabs
 
@@ -59,8 +60,26 @@ test "she names the forager up to month 21, and then says that the fee is unlike
   for _ in 26..=30 {
     tab.press("n")
     expect tab.texts(css(".advice"))
-      == ["It's too late to breed a new crop. Sell every bunch you can."]
+      == ["It's too late to breed a new crop. Sell or deliver every bunch you can."]
   }
+}
+
+test "she speaks of delivering only until the wedding is filled" {
+  tab = open_game(wedding_game(28, skipping: 27))
+  for month in [28, 30] {
+    expect tab.texts(css(".advice"))
+      == ["It's too late to breed a new crop. Sell or deliver every bunch you can."]
+    select_bed(tab, 6)
+    tab.click("Deliver to Tomas's wedding")
+    if month == 28 {
+      for key in ["w", "n", "w", "n"] { tab.press(key) }
+    }
+  }
+
+  tab.click("Back to the garden")
+  expect tab.texts(css(".date, .tally b")) == ["June, month 30 of 30", "19 of 18 hands"]
+  expect tab.texts(css(".advice"))
+    == ["It's too late to breed a new crop. Sell every bunch you can."]
 }
 
 test "she still names a free parent in the tray in months 22 to 25" {
