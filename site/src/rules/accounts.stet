@@ -4,11 +4,11 @@ import ./feasts { Delivery, Feast }
 import ./game { Sale }
 import ./notebook { VarietyId }
 
-// What one bunch earned, whether it was sold or delivered.
+// What one bunch earned, whether it was sold or delivered. That includes any tip.
 data Payment { month: Month, variety: VarietyId, coins: Int }
 
 fn payments(sales: [Sale], deliveries: [Delivery]) -> List<Payment> {
-  sales.map(it => Payment { month: it.month, variety: it.variety, coins: it.coins })
+  sales.map(it => Payment { month: it.month, variety: it.variety, coins: it.coins + it.tip })
     + deliveries.map(it => Payment { month: it.month, variety: it.variety, coins: it.coins })
 }
 
@@ -55,4 +55,14 @@ test "a prize counts in its month's takings, but not in a variety's earnings" {
   expect [8, 9, 10].map(month => takings_in(sales, deliveries, month)) == [102, 110, 40]
   expect [4, 5, 6].map(id => earned_by(sales, deliveries, id)) == [60, 102, 40]
   expect best_seller(sales, deliveries) == 5
+}
+
+test "a tip counts in its month's takings and its variety's earnings, and can make a best seller" {
+  sales = [
+    Sale { month: 1, customer: :mina, variety: 4, coins: 42 },
+    Sale { month: 2, customer: :mina, variety: 5, coins: 40, tip: 20 },
+  ]
+
+  expect [1, 2].map(month => takings_in(sales, [], month)) == [42, 60]
+  expect best_seller(sales, []) == 5 and earned_by(sales, [], 5) == 60
 }

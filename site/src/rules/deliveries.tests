@@ -78,7 +78,7 @@ test "the host still buys at the stall, which doesn't count toward the order" {
     expect game.coins == 144 and Feast.wedding.hands_from(game.deliveries) == 14
   } else {
     game.play(:sell(0, :tomas))
-    expect game.coins == 140 and Feast.wedding.hands_from(game.deliveries) == 13
+    expect game.coins == 160 and Feast.wedding.hands_from(game.deliveries) == 13
     expect game.refusal(:deliver(0)) == :unripe
   }
 }

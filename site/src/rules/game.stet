@@ -17,12 +17,15 @@ pub const cans_a_month = 3
 pub const seedlings_a_cross = 3
 pub const clearing_cost = 80
 pub const forager_fee = 250
+pub const tip_for_something_new = 20
 const top_price = 60  // That's for six hands with five stars.
 
 pub type Bed = overgrown | empty | planted(Plant)
 pub type Cans = Int where 0 <= it <= cans_a_month
+pub type Tip = Int where it == 0 or it == tip_for_something_new
 
-pub data Sale { month: Month, customer: Customer, variety: VarietyId, coins: Int }
+// `coins` is the bunch's price, without any tip.
+pub data Sale { month: Month, customer: Customer, variety: VarietyId, coins: Int, tip: Tip = 0 }
 
 pub type Game {
   // All of a game's luck comes from its seed, so reloading the page changes nothing.
@@ -41,7 +44,9 @@ pub type Game {
 }
   claim @beds.size == bed_count
   // Not even a saved game has more coins than it could have earned, so no total overflows.
-  claim 0 <= @coins <= top_price * (@sales.size + @deliveries.size) + prizes_for(@deliveries)
+  claim 0
+    <= @coins
+    <= top_price * (@sales.size + @deliveries.size) + tips_in(@sales) + prizes_for(@deliveries)
   claim every sale in @sales {
     sale.variety < @notebook.varieties.size and 1 <= sale.coins <= top_price
   }
@@ -61,6 +66,8 @@ pub type Game {
   }
 
 pub Game is Json
+
+pub fn tips_in(sales: [Sale]) -> Int { sales.sum(sale => Int(sale.tip)) }
 
 pub fn Game.new(seed: u32) -> Game {
   beds: List<Bed> = [
@@ -128,6 +135,12 @@ pub fn Game.open_order(self) -> Order? {
 // Each customer buys one bunch a month at most.
 pub fn Game.sale_to(self, customer: Customer) -> Sale? {
   @sales.last_where(sale => sale.month == @month and sale.customer == customer)
+}
+
+// Any earlier sale uses up the first time, even one from before there were tips.
+pub fn Game.tip_from(self, customer: Customer, variety: VarietyId) -> Tip {
+  is_new = not @sales.any(sale => sale.customer == customer and sale.variety == variety)
+  if is_new and customer.stars(@variety(variety).fruit()) == 5 { tip_for_something_new } else { 0 }
 }
 
 pub fn Game.play(edit self, move: Move) fails Refusal {
@@ -215,8 +228,9 @@ fn Game.sell(edit self, bed: BedId, customer: Customer) {
   if not @variety(plant.variety).is_tasted { fail Refusal.untasted }
   if not @customers().has(customer) or @sale_to(customer) is not none { fail Refusal.no_customer }
   coins = customer.price(@variety(plant.variety).fruit(), plant.hands())
-  @coins += coins
-  @sales.push(Sale { month: @month, customer, variety: plant.variety, coins })
+  tip = @tip_from(customer, plant.variety)
+  @coins += coins + tip
+  @sales.push(Sale { month: @month, customer, variety: plant.variety, coins, tip })
   @beds[bed] = :planted(Plant { ..plant, stage: :resting })
 }
 

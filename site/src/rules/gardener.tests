@@ -1,7 +1,7 @@
 // A simple gardener who plays whole games, for tests.
 import ./customers { Customer }
 import ./fruit { fruit_of }
-import ./game { Game }
+import ./game { Game, clearing_cost, tips_in }
 import ./genetics { Genome, is_fertile, possible_children }
 import ./market { best_offer }
 import ./marks { mark_for }
@@ -20,7 +20,7 @@ pub fn play_until(seed: u32, foresight: Foresight, month: Int) -> Game {
   var game = Game(seed)
   while game.month < month and not game.is_over {
     sell_everything(edit game)
-    for bed in every_bed { attempt(edit game, :clear(bed)) }
+    clear_beds(edit game)
     if foresight != :never_crosses and not has_healthy_crop(game) { breed(edit game) }
     keeps_parents = game.month < foresight.keeps_parents_until or not has_healthy_crop(game)
     for bed in every_bed.sorted_by(bed => -bed_worth(game, bed)) {
@@ -45,7 +45,7 @@ pub fn play_for_feasts(seed: u32) -> Game {
 
     sell_everything(edit game)
     if game.month == 30 { return game }
-    for bed in every_bed { attempt(edit game, :clear(bed)) }
+    clear_beds(edit game)
     if not has_healthy_crop(game) { breed(edit game) }
     if game.open_order() is some(order) { breed_for(edit game, order.recipe) }
     for bed in every_bed.sorted_by(bed => -bed_worth(game, bed)) {
@@ -99,6 +99,13 @@ fn sell_everything(edit game: Game) {
   for bed in every_bed { attempt(edit game, :taste(bed)) }
   for customer in game.customers().sorted_by(one => -(best_offer(game, one)?.coins else 0)) {
     if best_offer(game, customer) is some(offer) { attempt(edit game, :sell(offer.bed, customer)) }
+  }
+}
+
+// Tips are never spent, so that a seed gives the same moves as it did before there were any.
+fn clear_beds(edit game: Game) {
+  for bed in every_bed {
+    if game.coins - tips_in(game.sales) >= clearing_cost { attempt(edit game, :clear(bed)) }
   }
 }
 

@@ -1,7 +1,7 @@
 // A saved game is tested against the claims on Game and Notebook as it's read.
 import json
 
-import ./game { Game }
+import ./game { Game, without_tips }
 import ./gardener { Foresight, play_until }
 
 // It's April. Big Mike, variety 4, is in two beds, and its siblings 5 and 6 are in the tray.
@@ -21,10 +21,12 @@ test "a game that the first release saved still loads" {
   expect game.genome_in(5) == some([:nectar, :flour, :clay])
 }
 
-test "the same seed and moves give the same game as they did before there were feasts" {
-  expect play_until(1, :expects_both_blights, 14) == json.decode<Game>(before_feasts)
-  expect List.filled_by(8, seed => play_until(u32(seed), :expects_both_blights, 31).coins)
-    == [2088, 1750, 1226, 1607, 1380, 1725, 1972, 2332]
+test "but for tips, the same seed and moves give the same game as before there were feasts" {
+  expect without_tips(play_until(1, :expects_both_blights, 14)) == json.decode<Game>(before_feasts)
+  expect List.filled_by(
+    8,
+    seed => without_tips(play_until(u32(seed), :expects_both_blights, 31)).coins,
+  ) == [2088, 1750, 1226, 1607, 1380, 1725, 1972, 2332]
 }
 
 test "a game that was really played reads back as it was" {

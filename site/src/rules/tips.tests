@@ -1,15 +1,17 @@
 // One game of seed 0, with Silk Tusk in bed 4 and Sunday Parrot in bed 5. Beds are numbered from 0.
 import json
 
-import ./game { Game }
-import ./moves { Move }
+import ./accounts { earned_by, takings_in }
+import ./customers { Customer }
+import ./game { Game, without_tips }
+import ./moves { BedId, Move }
 
 // The last release without tips saved this in month 4, just after Mina had bought Silk Tusk.
 pub const before_tips: Str = embed "samples/before_tips.json"
 
 // It's month 4, and both are ripe and tasted.
-pub fn two_new_bananas() -> Game {
-  var game = Game(0)
+pub fn two_new_bananas(seed: u32 = 0) -> Game {
+  var game = Game(seed)
   for move in [Move.cross(0, 3), :plant_seedling(4, 4), :plant_seedling(5, 5)] { game.play(move) }
   tend_until(edit game, 4)
   for bed in [4, 5] { game.play(:taste(bed)) }
@@ -26,8 +28,63 @@ pub fn tend_until(edit game: Game, month: Int) {
   }
 }
 
-test "a game that was saved before there were tips loads as it was" {
+fn sell(edit game: Game, bed: BedId, customer: Customer) -> Int {
+  before = game.coins
+  game.play(:sell(bed, customer))
+  game.coins - before
+}
+
+test "a regular tips for five stars, and not for fewer" {
+  var game = two_new_bananas()
+  (bed, customer, coins) =
+    each<(BedId, Customer, Int)>((4, :mina, 80), (4, :farid, 80), (4, :ravi, 24), (5, :mina, 80))
+  expect sell(edit game, bed, customer) == coins
+  expect takings_in(game.sales, game.deliveries, 4) == coins
+}
+
+test "each regular tips once for each variety, and a side shoot isn't new" {
+  var game = two_new_bananas()
+  expect sell(edit game, 4, :mina) == 80
+  tend_until(edit game, 6)
+  expect sell(edit game, 5, :mina) == 80
+  for move in [Move.dig_up(2), :plant_shoot(4, 2)] { game.play(move) }
+  tend_until(edit game, 7)
+  expect sell(edit game, 4, :farid) == 80
+  tend_until(edit game, 8)
+  expect sell(edit game, 2, :mina) == 60
+  expect game.coins == 300 and earned_by(game.sales, game.deliveries, 4) == 220
+}
+
+test "a seedling is new even if another has the same sets" {
+  var game = two_new_bananas(seed: 26)
+  expect game.genome_in(4) == game.genome_in(5) and sell(edit game, 4, :mina) == 80
+  expect game.tip_from(:mina, 4) == 0 and game.tip_from(:mina, 5) == 20
+}
+
+test "a delivery earns no tip, and doesn't use one up" {
+  var game = two_new_bananas()
+  for move in [Move.sell(4, :mina), :deliver(5)] { game.play(move) }
+  expect game.open_order()?.host == :mina and game.coins == 140
+  tend_until(edit game, 6)
+  expect sell(edit game, 5, :mina) == 80
+}
+
+test "a game that was saved before there were tips loads as it was, with its first times used" {
   var game = two_new_bananas()
   game.play(:sell(4, :mina))
-  expect json.decode<Game>(before_tips) == game and game.coins == 60
+  var loaded = json.decode<Game>(before_tips)
+  expect loaded == without_tips(game) and loaded.coins == 60
+  tend_until(edit loaded, 6)
+  (bed, coins) = each<(BedId, Int)>((4, 60), (5, 80))
+  expect sell(edit loaded, bed, :mina) == coins
+}
+
+test "a saved game can't have a tip of another size, or the coins of one that wasn't given" {
+  var game = two_new_bananas()
+  game.play(:sell(4, :mina))
+  saved = json.encode(game)
+  expect json.decode<Game>(saved) == game
+  (written, edited) =
+    each((`"tip":20`, `"tip":21`), (`"tip":20`, `"tip":0`), (`"coins":80`, `"coins":81`))
+  expect saved.contains(written) and json.try_decode<Game>(saved.replace(written, edited)) is none
 }

@@ -3,7 +3,7 @@ import test_tabs { BrowserTab, css, open_tab, wait }
 
 import ../helpers { open_after, open_game, saved_game }
 import ../rules/deliveries { birthday_game }
-import ../rules/game { Game }
+import ../rules/game { Game, without_tips }
 import ../rules/gardener { play_for_feasts, play_until }
 import ../rules/moves { Move }
 import ../rules/saving { before_feasts }
@@ -55,7 +55,7 @@ test "the crowd cheers for 1,500 coins, and not for 1,499" with test_tabs {
 }
 
 test "Count the coins asks before it throws away two bunches that would win" with test_tabs {
-  game = play_until(11, :expects_both_blights, 30)
+  game = without_tips(play_until(11, :expects_both_blights, 30))
   tab = open_game(game)
   tab.click("Count the coins")
   expect tab.is_visible("2 bunches could still be sold.")

@@ -9,7 +9,7 @@ live by_month = List.filled_by(
   i => takings_in(session.game.sales, session.game.deliveries, i + 1),
 )
 
-// The scale has three steps. Four customers can't pay more than 240 coins, but a feast can.
+// The scale has three steps. Four bunches can't fetch more than 240 coins, but for tips or a feast.
 live scale_step = max(80, (@by_month.max() else 0).ceil_div(60) * 20)
 
 fn across(month: Int) -> Int { 20 + month * 19 }

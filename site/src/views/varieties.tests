@@ -12,7 +12,7 @@ test "the table lists what has been planted, and gives figures only for what has
   expect tab.texts(css("tbody .bead")).join("") == "HN" + "SM" + "FBYC" + "TPLR" + "NFC"
   cells = tab.texts(css("tbody tr:has(.beads) > *"))
   expect cells[2..8] == ["Wild ancestor", "", "", "", "0", "0"]
-  expect cells[34..] == ["Honey Finger × Elephant Horn", "3", "7", "0", "2", "60"]
+  expect cells[34..] == ["Honey Finger × Elephant Horn", "3", "7", "0", "2", "80"]
   tab.click("New game")
   tab.click("Start over")
   expect tab.count(css("tbody .beads")) == 4
