@@ -3,7 +3,7 @@ import ./blight { Blight, blights_in, rumor_in }
 import ./calendar { last_month }
 import ./game { Game }
 import ./genetics { ChromosomeSet, Genome, is_fertile }
-import ./market { best_offer }
+import ./market { best_price }
 import ./moves { BedId, every_bed }
 import ./notebook { VarietyId }
 import ./plant { Stage }
@@ -60,7 +60,7 @@ fn first_lesson(game: Game) -> Advice? {
 
   if not game.sales.is_empty() { return none }
   for customer in game.customers() {
-    offer = best_offer(game, customer) else continue
+    offer = best_price(game, customer) else continue
     genome = game.genome_in(offer.bed) else panic("an offer is for a plant's bunch")
     return :sell_first(is_fertile(genome))
   }

@@ -1,5 +1,7 @@
 import ./gardener { play_until }
+import ./market { best_offer }
 import ./moves { Move }
+import ./tips { tend_until }
 
 test "Leela warns of a blight, and then points to the parents or the forager" {
   expect advise(play_until(0, :expects_both_blights, 7)) == :beware(:yellow)
@@ -31,6 +33,21 @@ test "she doesn't send you to the forager once the fee is unlikely to be earned 
   expect advise(play_until(0, :plants_only_clones, 21)) == :recover(:moss)
   expect advise(play_until(0, :plants_only_clones, each(22..=25))) == :skip_the_forager
   expect advise(play_until(0, :plants_only_clones, each(26, 27))) == :wind_down
+}
+
+test "her first lesson is about the bunch with the highest price, whatever the tip" {
+  var game = Game(648)
+  for move in [
+    Move.cross(0, 3), :plant_seedling(4, 4), :end_month, :water(2), :water(0), :cross(0, 2),
+    :plant_seedling(7, 5),
+  ] {
+    game.play(move)
+  }
+
+  // Agnes offers 10 and a tip for the seedless bunch in bed 4, and 12 for the seedy one in bed 5.
+  tend_until(edit game, 12)
+  for bed in [4, 5] { game.play(:taste(bed)) }
+  expect best_offer(game, :agnes)?.bed == 4 and advise(game) == :sell_first(true)
 }
 
 // Each game begins with a sale, which ends her first lesson.

@@ -3,7 +3,7 @@ import ./customers { Customer }
 import ./fruit { fruit_of }
 import ./game { Game, clearing_cost, tips_in }
 import ./genetics { Genome, is_fertile, possible_children }
-import ./market { best_offer }
+import ./market { Offer, best_offer, best_price }
 import ./marks { mark_for }
 import ./moves { BedId, Move, every_bed }
 
@@ -15,12 +15,13 @@ pub table Foresight    | keeps_parents_until: Int {
   expects_both_blights | 19
 }
 
-// Returns the game as it is at the start of the month.
-pub fn play_until(seed: u32, foresight: Foresight, month: Int) -> Game {
+// Returns the game as it is at the start of the month. Unless the gardener minds tips, a seed gives
+// the same moves as it did before there were any.
+pub fn play_until(seed: u32, foresight: Foresight, month: Int, minds_tips: Bool = false) -> Game {
   var game = Game(seed)
   while game.month < month and not game.is_over {
-    sell_everything(edit game)
-    clear_beds(edit game)
+    sell_everything(edit game, minds_tips)
+    clear_beds(edit game, minds_tips)
     if foresight != :never_crosses and not has_healthy_crop(game) { breed(edit game) }
     keeps_parents = game.month < foresight.keeps_parents_until or not has_healthy_crop(game)
     for bed in every_bed.sorted_by(bed => -bed_worth(game, bed)) {
@@ -43,9 +44,9 @@ pub fn play_for_feasts(seed: u32) -> Game {
       for move in [Move.taste(bed), :deliver(bed)] { attempt(edit game, move) }
     }
 
-    sell_everything(edit game)
+    sell_everything(edit game, minds_tips: false)
     if game.month == 30 { return game }
-    clear_beds(edit game)
+    clear_beds(edit game, minds_tips: false)
     if not has_healthy_crop(game) { breed(edit game) }
     if game.open_order() is some(order) { breed_for(edit game, order.recipe) }
     for bed in every_bed.sorted_by(bed => -bed_worth(game, bed)) {
@@ -95,17 +96,28 @@ fn has_healthy_crop(game: Game) -> Bool {
     .any(genome => not is_fertile(genome) and not game.valley().attacks(genome, game.month))
 }
 
-fn sell_everything(edit game: Game) {
-  for bed in every_bed { attempt(edit game, :taste(bed)) }
-  for customer in game.customers().sorted_by(one => -(best_offer(game, one)?.coins else 0)) {
-    if best_offer(game, customer) is some(offer) { attempt(edit game, :sell(offer.bed, customer)) }
+fn favorite(game: Game, customer: Customer, minds_tips: Bool) -> Offer? {
+  if minds_tips {
+    best_offer(game, customer)
+  } else {
+    Offer { ..try best_price(game, customer), tip: 0 }
   }
 }
 
-// Tips are never spent, so that a seed gives the same moves as it did before there were any.
-fn clear_beds(edit game: Game) {
+fn sell_everything(edit game: Game, minds_tips: Bool) {
+  for bed in every_bed { attempt(edit game, :taste(bed)) }
+  for customer in game.customers()
+      .sorted_by(one => -(favorite(game, one, minds_tips)?.total() else 0)) {
+    if favorite(game, customer, minds_tips) is some(offer) {
+      attempt(edit game, :sell(offer.bed, customer))
+    }
+  }
+}
+
+fn clear_beds(edit game: Game, minds_tips: Bool) {
+  set_aside = if minds_tips { 0 } else { tips_in(game.sales) }
   for bed in every_bed {
-    if game.coins - tips_in(game.sales) >= clearing_cost { attempt(edit game, :clear(bed)) }
+    if game.coins - set_aside >= clearing_cost { attempt(edit game, :clear(bed)) }
   }
 }
 

@@ -2,7 +2,7 @@
 import ./calendar { last_month }
 import ./customers { Customer, Stars }
 import ./feasts { Feast }
-import ./game { Game }
+import ./game { Game, Tip }
 import ./moves { BedId, every_bed }
 
 // The player wins by ending the last month with this many coins.
@@ -12,12 +12,16 @@ pub fn is_master_breeder(game: Game) -> Bool {
   game.coins >= land_price and Feast.all.all(feast => game.has_filled(feast))
 }
 
-pub data Offer { bed: BedId, name: Text, stars: Stars, coins: Int }
+// `coins` is the bunch's price, without any tip.
+pub data Offer { bed: BedId, name: Text, stars: Stars, coins: Int, tip: Tip = 0 }
+
+pub fn Offer.total(self) -> Int { @coins + @tip }
 
 // Returns what the customer would pay for a bed's bunch, or none if it can't be sold to them now.
 pub fn offer_for(game: Game, bed: BedId, customer: Customer) -> Offer? {
   if game.refusal(:sell(bed, customer)) is not none { return none }
-  valuation(game, bed, customer)
+  tip = game.tip_from(customer, (try game.plant_in(bed)).variety)
+  Offer { ..try valuation(game, bed, customer), tip }
 }
 
 // Returns what the open order would pay for a bed's bunch, without any prize, if it would take it.
@@ -42,11 +46,18 @@ pub fn best_offer(game: Game, customer: Customer) -> Offer? {
   claim if result is some(best) { offer_for(game, best.bed, customer) == best }
   claim every bed: BedId {
     if offer_for(game, bed, customer) is some(offer) {
-      result is some(best) and offer.coins <= best.coins
+      result is some(best) and offer.total() <= best.total()
     }
   }
 
   prove every bed: BedId { every_bed[bed] == bed }
+  every_bed.filter_map(bed => offer_for(game, bed, customer)).max_by(offer => offer.total())
+}
+
+// The same, but for the highest price, whatever the tip.
+pub fn best_price(game: Game, customer: Customer) -> Offer? {
+  claim if result is some(best) { offer_for(game, best.bed, customer) == best }
+
   every_bed.filter_map(bed => offer_for(game, bed, customer)).max_by(offer => offer.coins)
 }
 

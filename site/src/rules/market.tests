@@ -1,5 +1,6 @@
 import ./accounts { takings_in }
 import ./gardener { Foresight, play_for_feasts, play_until }
+import ./tips { tend_until, two_new_bananas }
 
 test "a customer's best offer is for the bunch that they like most, and is what they pay" {
   var game = Game(0)
@@ -12,9 +13,18 @@ test "a customer's best offer is for the bunch that they like most, and is what 
   expect game.coins == 24 and best_offer(game, :mina) is none
 }
 
+test "a tip can make a lower price the best offer" {
+  var game = two_new_bananas(seed: 2)
+  tend_until(edit game, 13)
+  expect offer_for(game, 4, :mina).map(offer => (offer.coins, offer.tip)) == some((24, 0))
+  expect best_offer(game, :mina).map(offer => (offer.bed, offer.coins, offer.tip))
+    == some((5, 10, 20))
+}
+
 // These play whole games, to check that the land's price rewards what the game is about.
 fn savings(foresight: Foresight) -> List<Int> {
-  List.filled_by(16, seed => play_until(u32(seed), foresight, 31).coins)
+  minds_tips = each(false, true)
+  List.filled_by(16, seed => play_until(u32(seed), foresight, 31, minds_tips: minds_tips).coins)
 }
 
 test "neither wild bananas nor a garden of one clone pays for the land" {

@@ -51,6 +51,7 @@ small { display: block; color: var(--soft-ink); font-size: 0.75rem }
 .bubble.served { background: #e9f5d6 }
 q { font: italic 0.95rem / 1.15 var(--font-heading); quotes: none }
 .paid { font-weight: 700; animation: pop 0.5s ease-out }
+.tip { color: var(--forest); font-weight: 700; white-space: nowrap }
 
 .sell {
   display: grid;

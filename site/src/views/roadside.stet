@@ -3,7 +3,7 @@ import ../art/people { Person }
 import ../art/scenery { ChipStall, Landscape }
 import ../rules/calendar { weather_in }
 import ../rules/customers { Customer, Stars }
-import ../rules/game { Sale }
+import ../rules/game { Sale, Tip }
 import ../rules/market { Offer, best_offer, offer_for }
 import ../rules/moves { BedId }
 import ../session
@@ -26,13 +26,14 @@ fn stars_for(sale: Sale) -> Stars {
   sale.customer.stars(session.game.variety(sale.variety).fruit())
 }
 
-table remark(stars: Stars, has_seeds: Bool) -> Str {
-  1 | true => "Ow, my tooth!"
-  _ | true => "Tasty, but those seeds!"
-  5 | _    => "That's perfect!"
-  4 | _    => "Lovely. Very nearly it."
-  3 | _    => "Not bad at all."
-  _ | _    => "Not to my taste."
+table remark(stars: Stars, has_seeds: Bool, has_tipped: Bool) -> Str {
+  1 | true | _    => "Ow, my tooth!"
+  _ | true | _    => "Tasty, but those seeds!"
+  5 | _    | true => "That's new, and it's perfect!"
+  5 | _    | _    => "That's perfect!"
+  4 | _    | _    => "Lovely. Very nearly it."
+  3 | _    | _    => "Not bad at all."
+  _ | _    | _    => "Not to my taste."
 }
 
 view Buyer(customer: Customer) {
@@ -41,8 +42,11 @@ view Buyer(customer: Customer) {
   <li class="buyer" id="buyer-{customer.name}">
     <div class="bubble" class.served={purchase is not none}>
       if purchase is some(sale) {
-        <q>{remark(stars_for(sale), session.game.variety(sale.variety).fruit().seeds > 0)}</q>
-        <span class="paid"><StarRating stars={stars_for(sale)}/> " +{sale.coins}"</span>
+        has_seeds = session.game.variety(sale.variety).fruit().seeds > 0
+        <q>{remark(stars_for(sale), has_seeds, sale.tip > 0)}</q>
+        <span class="paid">
+          <StarRating stars={stars_for(sale)}/> " +{sale.coins}" <PlusTip tip={sale.tip}/>
+        </span>
       } else {
         <q>{customer.craving}</q>
         <small class="wish">"sweet {customer.sweetness}, starch {customer.starch}"</small>
@@ -76,6 +80,11 @@ view SellButton(customer: Customer, offer: Offer, title: Str) {
     <b>{title}</b>
     <span class="price">
       <StarRating stars={offer.stars}/> " {offer.coins.with_noun("coin", "coins")}"
+      <PlusTip tip={offer.tip}/>
     </span>
   </button>
+}
+
+view PlusTip(tip: Tip) {
+  if tip > 0 { " " <span class="tip">"+ {tip} tip"</span> }
 }

@@ -1,6 +1,9 @@
-import test_tabs { css }
+import test_tabs { BrowserTab, css }
 
-import ../helpers { first_harvest, open_after, select_bed }
+import ../helpers { first_harvest, open_after, open_game, select_bed }
+import ../rules/customers { Customer }
+import ../rules/tips { before_tips, tend_until, two_new_bananas }
+import ../rules/wedding { wedding_game }
 
 with test_tabs
 
@@ -48,4 +51,101 @@ test "the panel shows each customer's own offer" {
     == ["Sell to Ravi", "Sell to Leela", "Sell to Mina", "Sell to Tomas"]
   expect tab.texts(css(".offers .price"))
     == ["★☆☆☆☆ 6 coins", "★☆☆☆☆ 6 coins", "★★★☆☆ 24 coins", "★☆☆☆☆ 6 coins"]
+}
+
+fn coins(tab: BrowserTab) -> Text { tab.texts(css(".savings b")).join("") }
+
+fn bubble(tab: BrowserTab, customer: Customer) -> List<Text> {
+  tab.texts(css("#buyer-{customer.name} :is(q, .paid, .sell > *)"))
+}
+
+fn offer_from(tab: BrowserTab, customer: Customer, bed: Int) -> Text {
+  select_bed(tab, bed)
+  lines = tab.texts(css(".offers .sell > *"))
+  lines[(lines.find("Sell to {customer.label}") else panic("they're waiting")) + 1]
+}
+
+const with_tip = "★★★★★ 60 coins + 20 tip"
+const without_tip = "★★★★★ 60 coins"
+
+test "a first five-star sale has a tip, which Undo takes back and a reload keeps" {
+  tab = open_game(two_new_bananas())
+  expect [Customer.mina, :farid, :ravi].map(customer => offer_from(tab, customer, 5))
+    == [with_tip, with_tip, "★★★☆☆ 24 coins"]
+  select_bed(tab, 6)
+  expect tab.texts(css(".offers .sell:has(.tip) b")) == ["Sell to Mina"]
+  expect tab.texts(css(".deliver small")) == ["6 hands for 60 coins"]
+
+  thanks: List<Text> = ["That's new, and it's perfect!", "★★★★★ +60 + 20 tip"]
+  select_bed(tab, 5)
+  tab.click(css(".offers b", text: "Sell to Mina"))
+  tab.click("Takings")
+  expect bubble(tab, :mina) == thanks and coins(tab) == "80" and tab.is_visible("Month 4: 80 coins")
+  tab.click("Undo")
+  expect bubble(tab, :mina)[1..] == ["Sell Silk Tusk", with_tip] and coins(tab) == "0"
+  tab.click(css("#buyer-mina .sell"))
+  tab.reload()
+  expect bubble(tab, :mina) == thanks and coins(tab) == "80"
+}
+
+test "a bubble offers the new banana over one that's known, and a side shoot isn't new" {
+  var game = two_new_bananas()
+  game.play(:sell(4, :mina))
+  tend_until(edit game, 6)
+  tab = open_game(game)
+  expect offer_from(tab, :mina, 5) == without_tip
+  expect bubble(tab, :mina)[1..] == ["Sell Sunday Parrot", with_tip]
+  tab.click(css("#buyer-mina .sell"))
+  expect coins(tab) == "160"
+
+  select_bed(tab, 3)
+  for target in ["Dig up", "Dig it up", "Copy Silk Tusk", "Next month"] { tab.click(target) }
+  expect offer_from(tab, :farid, 5) == with_tip
+  tab.click(css(".offers b", text: "Sell to Farid"))
+  expect coins(tab) == "240"
+
+  tab.press("n")
+  expect offer_from(tab, :mina, 3) == without_tip
+  tab.click(css(".offers b", text: "Sell to Mina"))
+  expect bubble(tab, :mina) == ["That's perfect!", "★★★★★ +60"] and coins(tab) == "300"
+  tab.click("Your varieties")
+  expect tab.texts(css(".almanac tbody tr > :last-child"))[4..] == ["220", "80"]
+}
+
+test "the tip is the same for one hand as for six, and there's none for four stars or for seeds" {
+  tab = open_game(wedding_game(28, skipping: 27))
+  expect [6, 1, 5].map(bed => offer_from(tab, :tomas, bed))
+    == [with_tip, "★★★★★ 10 coins + 20 tip", "★★★☆☆ 4 coins"]
+  expect offer_from(tab, :agnes, 6) == "★★★★☆ 42 coins"
+}
+
+test "a save from before there were tips has the coins that it had, and its first times used" {
+  tab = open_after([])
+  tab.store(:local, "game", before_tips)
+  tab.reload()
+  tab.click("Takings")
+  expect coins(tab) == "60" and tab.is_visible("Month 4: 60 coins")
+  expect bubble(tab, :mina) == ["That's perfect!", "★★★★★ +60"]
+  for target in ["Water bed 5", "Water bed 6", "Next month", "Water bed 5", "Water bed 6"] {
+    tab.click(target)
+  }
+
+  tab.press("n")
+  expect [5, 6].map(bed => offer_from(tab, :mina, bed)) == [without_tip, with_tip]
+}
+
+test "a tip stays inside its button and its bubble on a phone, and at every width up from there" {
+  set_time_limit(2m)
+  var game = two_new_bananas()
+  game.play(:sell(5, :mina))
+  tab = open_game(game)
+  select_bed(tab, 5)
+  for width in [320, 360, 600, 760, 1000, 1220] {
+    tab.resize(width, 780)
+    for part in ["#buyer-farid .sell", "#buyer-mina .bubble", ".offers .sell:has(.tip)"] {
+      (outer, tip) = (tab.bounding_box(css(part)), tab.bounding_box(css("{part} .tip")))
+      expect tip.width > 0.0 and outer.x <= tip.x
+      expect tip.x + tip.width <= outer.x + outer.width <= F64(width)
+    }
+  }
 }
