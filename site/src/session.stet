@@ -5,9 +5,10 @@ import widgets/dialog
 import widgets/toasts
 
 import ./rules/blight { Blight }
+import ./rules/customers { Customer }
 import ./rules/feasts { Feast, feast_in }
 import ./rules/game { Game }
-import ./rules/market { bunches_at_stake, is_order_at_stake }
+import ./rules/market { Offer, bunches_at_stake, has_changed, is_order_at_stake }
 import ./rules/moves { BedId, Move }
 import ./rules/notebook { VarietyId }
 
@@ -70,11 +71,15 @@ pub fn confirm(question: Str, detail: Str, accept: Str, decline: Str) -> Bool {
   )
   @saved.read_again()
   if is_sure and @game != before {
-    toasts.show("The garden has changed in another tab, so nothing was done.", kind: :warning)
+    report_outside_change()
     return false
   }
 
   is_sure
+}
+
+fn report_outside_change() {
+  toasts.show("The garden has changed in another tab, so nothing was done.", kind: :warning)
 }
 
 pub fn select(bed: BedId) { @selected_bed = bed }
@@ -87,6 +92,16 @@ pub fn taste(bed: BedId) {
   plant = @game.plant_in(bed) else return
   select(bed)
   if play(:taste(bed)) { show(:tasting(plant.variety)) }
+}
+
+// A sale is made on the newest save, where the offer that this tab shows may no longer stand.
+pub fn sell(customer: Customer, shown: Offer) {
+  @saved.read_again()
+  if has_changed(@game, customer, shown) {
+    report_outside_change()
+  } else {
+    play(:sell(shown.bed, customer))
+  }
 }
 
 pub fn deliver(bed: BedId) {

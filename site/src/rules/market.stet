@@ -24,6 +24,11 @@ pub fn offer_for(game: Game, bed: BedId, customer: Customer) -> Offer? {
   Offer { ..try valuation(game, bed, customer), tip }
 }
 
+// Whether the sale would be accepted, but on other terms than those that were shown.
+pub fn has_changed(game: Game, customer: Customer, shown: Offer) -> Bool {
+  offer_for(game, shown.bed, customer) is some(offer) and offer != shown
+}
+
 // Returns what the open order would pay for a bed's bunch, without any prize, if it would take it.
 pub fn delivery_offer(game: Game, bed: BedId) -> Offer? {
   if game.refusal(:deliver(bed)) is not none { return none }

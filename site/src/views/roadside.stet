@@ -76,7 +76,7 @@ pub view Offers(bed: BedId) {
 }
 
 view SellButton(customer: Customer, offer: Offer, title: Str) {
-  <button class="plain sell" on.click={session.play(:sell(offer.bed, customer))}>
+  <button class="plain sell" on.click={session.sell(customer, offer)}>
     <b>{title}</b>
     <span class="price">
       <StarRating stars={offer.stars}/> " {offer.coins.with_noun("coin", "coins")}"

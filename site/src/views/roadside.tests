@@ -1,6 +1,7 @@
+import json
 import test_tabs { BrowserTab, css }
 
-import ../helpers { first_harvest, open_after, open_game, select_bed }
+import ../helpers { first_harvest, open_after, open_game, saved_game, select_bed }
 import ../rules/customers { Customer }
 import ../rules/tips { before_tips, tend_until, two_new_bananas }
 import ../rules/wedding { wedding_game }
@@ -132,6 +133,30 @@ test "a save from before there were tips has the coins that it had, and its firs
 
   tab.press("n")
   expect [5, 6].map(bed => offer_from(tab, :mina, bed)) == [without_tip, with_tip]
+}
+
+test "a tab that slept through another's sale doesn't sell for less than its button shows" {
+  var game = two_new_bananas()
+  tab = open_game(game)
+  select_bed(tab, 5)
+  game.play(:sell(4, :mina))
+  tend_until(edit game, 6)
+  tab.store(:local, "game", json.encode(game), is_heard: false)
+  tab.click(each(css("#buyer-mina .sell"), css(".offers b", text: "Sell to Mina")))
+  expect saved_game(tab) == game
+  expect tab.is_visible("The garden has changed in another tab, so nothing was done.")
+  expect offer_from(tab, :mina, 5) == without_tip
+}
+
+test "a tab that slept still sells if the offer stands, and is told why if there's none" {
+  var game = two_new_bananas()
+  tab = open_game(game)
+  is_gone = each(false, true)
+  game.play(if is_gone { :sell(4, :mina) } else { :sell(5, :farid) })
+  tab.store(:local, "game", json.encode(game), is_heard: false)
+  tab.click(css("#buyer-mina .sell"))
+  expect saved_game(tab).coins == game.coins + (if is_gone { 0 } else { 80 })
+  expect tab.is_visible("It isn't ripe yet.") == is_gone
 }
 
 test "a tip stays inside its button and its bubble on a phone, and at every width up from there" {
