@@ -66,3 +66,7 @@ test "the guide gives each feast's terms" {
     "Wedding: 18 hands in months 19 to 30, for a prize of 200.",
   ]
 }
+
+test "the guide explains tips" {
+  expect open_after([]).has_text(css(".about-tips"), "five stars, they add a tip of 20 coins")
+}

@@ -5,7 +5,7 @@ import ../keys
 import ../rules/calendar { Weather, last_month }
 import ../rules/customers { coins_a_hand }
 import ../rules/feasts { Feast }
-import ../rules/game { cans_a_month }
+import ../rules/game { cans_a_month, tip_for_something_new }
 import ../rules/genetics { Genome, cross }
 import ../rules/market { land_price }
 import ../rules/notebook { ancestors }
@@ -45,6 +45,9 @@ pub view Guide() {
       </p>
       <p>
         "A hand of bananas fetches from {coins_a_hand(1)} coin for one star to {coins_a_hand(5)} for five. End month {last_month} with {land_price.with_commas()} coins to buy the land."
+      </p>
+      <p class="about-tips">
+        "The first time that you sell a regular a variety that they give five stars, they add a tip of {tip_for_something_new} coins, whatever the bunch's size. Each regular has their own first time. A side shoot is the same variety, so it isn't new. A delivery to a feast earns no tip, and doesn't use one up."
       </p>
     </article>
     <article>
