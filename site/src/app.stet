@@ -4,7 +4,7 @@ import widgets/tooltips
 
 import ./keys
 import ./rules/calendar { weather_in }
-import ./rules/market { bunches_at_stake, is_order_at_stake }
+import ./rules/market { bunches_at_stake, has_changed, is_order_at_stake }
 import ./session
 import ./views/almanac { Almanac }
 import ./views/bed_panel { BedPanel }
@@ -25,6 +25,13 @@ claim before session.play(move) {
   move != :end_month
     or (bunches_at_stake returned 0 and is_order_at_stake returned false)
     or dialog.confirm returned true
+}
+
+// No button sells a bunch until it has found that the offer hasn't changed.
+claim before session.play(move) {
+  if move is :sell(bed, buyer) {
+    any has_changed(_, customer, shown) returned false { customer == buyer and shown.bed == bed }
+  }
 }
 
 view Page() {

@@ -67,7 +67,11 @@ pub type Game {
 
 pub Game is Json
 
-pub fn tips_in(sales: [Sale]) -> Int { sales.sum(sale => Int(sale.tip)) }
+pub fn tips_in(sales: [Sale]) -> Int {
+  claim 0 <= result <= tip_for_something_new * sales.size
+
+  sales.sum(sale => Int(sale.tip))
+}
 
 pub fn Game.new(seed: u32) -> Game {
   beds: List<Bed> = [

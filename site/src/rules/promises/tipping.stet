@@ -1,0 +1,82 @@
+// When a regular tips. selling.stet says that a sale pays its price and `tip_due`.
+import ../customers { Customer }
+import ../fruit { fruit_of }
+import ../game { Game }
+import ../moves { BedId, Move }
+import ../notebook { VarietyId }
+import ../plant { Plant }
+import ./trial { after, after_all }
+
+spec fn has_bought(game: Game, customer: Customer, variety: VarietyId) -> Bool {
+  any sale in game.sales { sale.customer == customer and sale.variety == variety }
+}
+
+pub spec fn tip_due(game: Game, bed: BedId, customer: Customer) -> Int {
+  if game.plant_in(bed) is some(plant)
+      and not has_bought(game, customer, plant.variety)
+      and customer.stars(fruit_of(game.variety(plant.variety).genome)) == 5 {
+    20
+  } else {
+    0
+  }
+}
+
+// A first time is used up by selling that variety to that regular, and by no other move. So a
+// delivery doesn't use it, and neither does a sale to someone else.
+pub proof fn only_its_own_sale_uses_a_first_time(
+  before: Game,
+  move: Move,
+  customer: Customer,
+  variety: VarietyId,
+) {
+  spec is_that_sale =
+    move is :sell(bed, buyer) and buyer == customer and before.plant_in(bed)?.variety == variety
+
+  claim if after(before, move) is some(game) {
+    has_bought(game, customer, variety) == (has_bought(before, customer, variety) or is_that_sale)
+  }
+}
+
+// If the sale is accepted, it adds the bunch's price to the coins, and nothing more.
+spec fn earns_no_tip(before: Game, bed: BedId, customer: Customer) -> Bool {
+  if before.plant_in(bed) is some(plant) and after(before, :sell(bed, customer)) is some(game) {
+    game.coins
+      == before.coins + customer.price(before.variety(plant.variety).fruit(), plant.hands())
+  }
+}
+
+pub proof fn nobody_tips_for_less_than_five_stars(game: Game, bed: BedId, customer: Customer) {
+  require game.variety_in(bed) is some(variety) and customer.stars(variety.fruit()) < 5
+  claim earns_no_tip(game, bed, customer)
+}
+
+// Once a regular has bought a variety, they never tip for it, from any bed and after any moves.
+pub proof fn nobody_tips_twice_for_one_variety(
+  before: Game,
+  first_bed: BedId,
+  moves: [Move],
+  second_bed: BedId,
+  customer: Customer,
+  plant: Plant,
+) {
+  require before.plant_in(first_bed) == plant
+  claim if after(before, :sell(first_bed, customer)) is some(game)
+      and after_all(game, moves).plant_in(second_bed)?.variety == plant.variety {
+    earns_no_tip(after_all(game, moves), second_bed, customer)
+  }
+
+  if after(before, :sell(first_bed, customer)) is some(game) {
+    only_its_own_sale_uses_a_first_time(before, :sell(first_bed, customer), customer, plant.variety)
+    stays_bought(game, moves, customer, plant.variety)
+  }
+}
+
+proof fn stays_bought(game: Game, moves: [Move], customer: Customer, variety: VarietyId) {
+  require has_bought(game, customer, variety)
+  claim has_bought(after_all(game, moves), customer, variety)
+
+  if moves.first() is some(move) {
+    only_its_own_sale_uses_a_first_time(game, move, customer, variety)
+    stays_bought(after(game, move) else game, moves[1..], customer, variety)
+  }
+}
