@@ -70,11 +70,17 @@ These are **proved** for every game and every move. Most of the claims are in
 - **Blight** (sickness.stet). A plant gets a step sicker each month, up to three, just when a blight
   has come that none of its sets resists. So plants with the same sets, in any order, that are
   equally sick stay so. Nothing cures blight, and nothing else shrinks a bunch.
-- **Selling** (selling.stet). A sale pays the customer's price, which is what they offered, and their
-  best offer is their highest. They pay the same for bunches with the same size, sweetness, starch
-  and seeds, whatever plants bore them. More hands, fewer seeds or a flavor nearer to their wish
-  never earns less. A hand earns 1 to 10 coins, at most 4 if it has seeds, and 10 just when it's
-  seedless and within a point of the wish.
+- **Selling** (selling.stet, and app.stet). A sale pays the customer's price and any tip, each as
+  they offered, and their best offer is their highest, tip included. No button sells a bunch until
+  it has found the offer unchanged. That it compares what it shows with the newest save is only
+  tested. The price is the same for bunches with the same size, sweetness, starch and seeds,
+  whatever plants bore them. More hands, fewer seeds or a flavor nearer to their wish never lowers
+  it. A hand's price is 1 to 10 coins, at most 4 if it has seeds, and 10 just when it's seedless and
+  within a point of the wish.
+- **Tips** (tipping.stet, selling.stet). A sale has a tip of 20 coins just when the regular gives
+  five stars and hasn't bought that variety before, and otherwise has none. Once they've bought it,
+  they never tip for it, from any bed and after any run of moves. No other move uses up their first
+  time, so a delivery doesn't.
 - **Recipes** (recipes.stet). A game's three hosts differ, and no move changes an order. Every
   recipe earns five stars from its host, and resists every blight that has come when it opens. The
   first two are children of two ancestors. The wedding's is a grandchild, with one set of Elephant
@@ -108,16 +114,16 @@ These are **proved** for every game and every move. Most of the claims are in
   doesn't say that it's too late to breed before month 26. She's right about a first bunch's seeds,
   and about there being a seedless, resistant seedling in the tray.
 
-Apart from that one claim about the page, **the proofs stop** at `Game.play` and the functions that
+Apart from those two claims about the page, **the proofs stop** at `Game.play` and the functions that
 work out orders, offers, marks, forecasts, advice and what's at stake. Undo and New game replace the
-whole game, so Undo can bring back a plant, return a seedling to the tray or take back a prize. The
-claims take the game's tables and its random numbers as given. They don't otherwise say which of
-several true reasons a refusal gives, so a side shoot may ask for water and then for a bed.
+whole game, so Undo can bring back a plant, return a seedling to the tray or take back a prize or a
+tip. The claims take the game's tables and its random numbers as given. They don't otherwise say
+which of several true reasons a refusal gives, so a side shoot may ask for water and then for a bed.
 
 A saved game is **checked when it's loaded**, and gives way to a new one if it has an ancestor with
 other sets, an impossible seedling, a planted variety in the tray, or more coins than that many
-sales and deliveries could earn, with its prizes. An edit that passes those checks isn't noticed,
-since cheating doesn't matter. A save from before there were feasts has nothing delivered.
+sales and deliveries could earn, with its tips and prizes. An edit that passes those checks isn't
+noticed, since cheating doesn't matter. A save from before there were feasts has nothing delivered.
 
 These are **only tested**:
 
@@ -127,11 +133,11 @@ These are **only tested**:
   of seeds and hands, and the exact stars and prices between the limits above.
 - That in every valley two ancestors can have a seedless child that resists both blights.
 - The balance. In 16 games each, a simple gardener never buys the land without crossing, or after
-  digging up the ancestors at once. One who keeps them buys it at least 12 times. One who breeds
-  for the feasts can be Master Breeder in every valley.
+  digging up the ancestors at once. One who keeps them buys it at least 12 times. That holds whether
+  or not they go after tips. One who breeds for the feasts can be Master Breeder in every valley.
 - The takings, a variety's earnings, and who is Master Breeder.
 - That a game reads back as it was saved, that older saves still load, and that the same seed and
-  moves give what they did before there were feasts.
+  moves give what they did before there were feasts, but for tips.
 - What the page shows and does, and that it doesn't panic. That includes drawing the right beads,
   offer, mark or forecast, hiding an order until it opens, which advice Leela picks and her words
   for it, keeping a name, the ending, Undo, double presses and playing in two tabs.
@@ -160,7 +166,9 @@ These are **only tested**:
   filled order stays on the card until its last month ends, with all its hands, as in "19 of 18".
 - Leela's advice takes no notice of tips or orders, except that her "Sell every bunch you can" says
   "Sell or deliver" while an order is open. A delivery doesn't count as your first sale.
-- Tabs share one game. A yes to a question does nothing if another tab has moved since it was asked.
+- Tabs share one game. A yes to a question does nothing if another tab has moved since it was asked,
+  and neither does a sell button whose offer another tab has changed.
+- If two bunches would earn the same, tip included, a bubble offers the one in the earlier bed.
 
 ## The code
 
