@@ -66,7 +66,6 @@ pub proof fn nobody_tips_twice_for_one_variety(
   }
 
   if after(before, :sell(first_bed, customer)) is some(game) {
-    only_its_own_sale_uses_a_first_time(before, :sell(first_bed, customer), customer, plant.variety)
     stays_bought(game, moves, customer, plant.variety)
   }
 }
@@ -76,7 +75,6 @@ proof fn stays_bought(game: Game, moves: [Move], customer: Customer, variety: Va
   claim has_bought(after_all(game, moves), customer, variety)
 
   if moves.first() is some(move) {
-    only_its_own_sale_uses_a_first_time(game, move, customer, variety)
     stays_bought(after(game, move) else game, moves[1..], customer, variety)
   }
 }
