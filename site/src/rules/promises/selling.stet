@@ -102,7 +102,7 @@ pub proof fn the_order_of_sets_is_not_tasted(one: Genome, other: Genome) {
 
 // A bunch that has no more seeds, is no further from the wish and is no smaller never has a lower
 // price.
-pub proof fn a_better_bunch_never_earns_less(
+pub proof fn a_better_bunch_never_has_a_lower_price(
   one: Game,
   better_bed: BedId,
   other: Game,
