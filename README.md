@@ -60,65 +60,70 @@ These are **proved** for every game and every move. Most of the claims are in
   grown plants with water can always make the month's cross, unless one has three sets, and then
   they never can. A fruit is seedless just when its plant has three sets, and no seedless variety is
   a parent. The wild ancestors always have their own sets, and are seedy.
-- **The forecast** (odds.stet). Each seedling is one of the forecast's 36 possible children, picked
-  by two throws of its own. A chance of resistance is the share of those that resist, to the nearest
-  percent, so 0% and 100% always come true. A guess at a flavor is the rounded average of the sets.
+- **The forecast** (odds.stet). Each seedling is one of the 36 possible children that the forecast
+  counts, picked by its own two throws of a die. A chance of resistance is the share of those that
+  resist, to the nearest percent, so 0% and 100% always come true. The guess at an untasted flavor
+  is the rounded average of the sets.
 - **Planting** (planting.stet). A plant gets into a bed only as a seedling from the tray, as a side
   shoot, or as a lost ancestor from the forager. A seedling keeps its sets and is planted only once,
   and a shoot has its parent's sets and its blight. So a variety with three sets spreads only by
   shoots, and is gone once its last plant is dug up. Only digging removes a plant.
-- **Blight** (sickness.stet). A plant gets a step sicker each month, up to three, just when a blight
-  has come that none of its sets resists. So plants with the same sets, in any order, that are
-  equally sick stay so. Nothing cures blight, and nothing else shrinks a bunch.
-- **Selling** (selling.stet, and app.stet). A sale pays the customer's price and any tip, each as
-  they offered, and their best offer is their highest, tip included. No button sells a bunch until
-  it has found the offer unchanged. That it compares what it shows with the newest save is only
-  tested. The price is the same for bunches with the same size, sweetness, starch and seeds,
-  whatever plants bore them. More hands, fewer seeds or a flavor nearer to their wish never lowers
-  it. A hand's price is 1 to 10 coins, at most 4 if it has seeds, and 10 just when it's seedless and
-  within a point of the wish.
+- **Blight** (sickness.stet). A plant gets a step sicker each month, up to three steps, just when a
+  blight has come that none of its sets resists. So plants with the same sets, in any order, sicken
+  together. Nothing cures blight, and nothing else shrinks a bunch.
+- **Prices** (selling.stet). A customer's price is the same for bunches with the same size,
+  sweetness, starch and seeds, whatever plants bore them. More hands, fewer seeds or a flavor nearer
+  to their wish never lowers it. A hand's price is 1 to 10 coins, at most 4 if it has seeds, and 10
+  just when it's seedless and within a point of the wish.
+- **Selling** (selling.stet, and app.stet). A sale pays the price and the tip that were offered, and
+  every sell button first checks that its offer still stands. A customer's best offer is their
+  highest, tip included.
 - **Tips** (tipping.stet, selling.stet). A sale has a tip of 20 coins just when the regular gives
   five stars and hasn't bought that variety before, and otherwise has none. Once they've bought it,
   they never tip for it, from any bed and after any run of moves. No other move uses up their first
   time, so a delivery doesn't.
 - **Recipes** (recipes.stet). A game's three hosts differ, and no move changes an order. Every
-  recipe earns five stars from its host, and resists every blight that has come when it opens. The
-  first two are children of two ancestors. The wedding's is a grandchild, with one set of Elephant
-  Horn's and one of Red Aunty's, and no child of two ancestors would both please its host and
-  resist both blights.
-- **Delivering** (delivering.stet). An unfilled order takes a ripe, tasted bunch in its own months
-  just when its host gives five stars, so the answer depends only on the fruit. The bunch earns 10
-  coins a hand, as was offered, and counts for its hands. Over any run of moves, a prize is paid
-  once if they fill the order, and otherwise not at all. A bed whose bunch has been sold or
-  delivered has none to sell or deliver for the rest of the month.
+  recipe earns five stars from its host, and resists every blight that has come when its order opens.
+  The first two are possible children of two ancestors. The wedding's is a possible grandchild, with
+  one set of Elephant Horn's and one of Red Aunty's, and no child of two ancestors would both please
+  its host and resist both blights. Breeding one in time still takes luck.
+- **Delivering** (delivering.stet). An open order takes a ripe, tasted bunch just when its host gives
+  five stars, so the answer depends only on the fruit. The bunch earns 10 coins a hand, and all its
+  hands count toward the order. A prize is paid once if the order is filled, and otherwise not at
+  all. A bed whose bunch has been sold or delivered has no other for the rest of the month. Which
+  bunch the order's card offers is only tested.
 - **Marks** (marking.stet). A plant is marked as the recipe just when it has those three sets, and
-  both parents of such a plant are marked as parents. The forecast's chance of a mark is the share
-  of its possible children that have one, to the nearest percent. That no other plant is marked as a
-  parent is only tested.
+  any plant that could be its parent is marked as a parent. The forecast's chance of a mark is the
+  share of its possible children that have one, to the nearest percent. That no other plant is
+  marked as a parent is only tested.
 - **Every move** (permission.stet, changes.stet). A move is accepted just when the rules allow it,
   and changes only what it should of the beds, notebook, tray, coins, barrel and calendar. No
   variety's sets or parents ever change. A refused move changes nothing, no move panics, and your
   coins never go below zero.
 - **Refusals** (reasons.stet). The reason that's given for refusing a move is true. A cross asks for
   water only if that's all it lacks, and the barrel has enough.
-- **The last month** (closing.stet, and app.stet). A bunch is at stake just when it's month 30, one
-  is ripe, and a customer is waiting. With none at stake, the game can't end while a sale is
-  possible, even after a tasting. The same goes for the wedding and a delivery: it's at stake just
-  when it's month 30 and it would take a ripe bunch, tasted or not. No button or key ends a month
-  until it has found neither at stake, or you've said yes. That it looks at the newest save, and
-  what the question says, are only tested.
-- **Leela's advice** (advising.stet). She suggests breeding or planting only while it could bear
-  fruit by month 30, given parents that are ready. She sends you to the forager only up to month 21,
-  and only if no parent in a bed or the tray would do. She says that the fee is unlikely to pay only
-  in months 22 to 25, on the same condition. She names a parent in the tray only up to month 25, and
-  doesn't say that it's too late to breed before month 26. She's right about a first bunch's seeds,
-  and about there being a seedless, resistant seedling in the tray.
+- **The last month** (closing.stet, and app.stet). No button or key ends month 30 without your yes
+  while a ripe bunch, tasted or not, could still be sold or delivered.
+- **Leela's advice** (advising.stet). She suggests breeding or planting only while there are enough
+  months left for it to bear fruit. That goes by the calendar alone, so a parent may still be too
+  young or dry. She never says before month 26 that it's too late to breed.
+  - She sends you to the forager only up to month 21, and only for a kind of parent that's in no bed
+    and not in the tray. That you need that kind is only tested. She says that the fee is unlikely
+    to pay only in months 22 to 25, and only if you lack a parent that you need.
+  - If she says that the tray has a seedless, resistant seedling, it has. If she names a parent
+    there, it's there and fertile, and it's month 25 or earlier.
+  - If she says before your first sale that a bunch has seeds, or has none, you have such a bunch to
+    sell. It may not be your best one.
 
-Apart from those two claims about the page, **the proofs stop** at `Game.play` and the functions that
-work out orders, offers, marks, forecasts, advice and what's at stake. Undo and New game replace the
-whole game, so Undo can bring back a plant, return a seedling to the tray or take back a prize or a
-tip. The claims take the game's tables and its random numbers as given. They don't otherwise say
-which of several true reasons a refusal gives, so a side shoot may ask for water and then for a bed.
+**Where the proofs stop.** They cover the moves, and how orders, offers, marks, forecasts and advice
+are worked out. They take the game's tables and its random numbers as given.
+
+- Of the page itself, only the checks before a sale and before the game's end are proved. That they
+  go by the newest save, if another tab has moved, is only tested.
+- Undo and New game are outside the proofs, since they replace the whole game. So Undo can bring back
+  a plant, return a seedling to the tray, or take back a prize or a tip.
+- A refusal may give any of several true reasons, so a side shoot may ask for water and then for a
+  bed.
 
 A saved game is **checked when it's loaded**, and gives way to a new one if it has an ancestor with
 other sets, an impossible seedling, a planted variety in the tray, or more coins than that many
@@ -139,8 +144,9 @@ These are **only tested**:
 - That a game reads back as it was saved, that older saves still load, and that the same seed and
   moves give what they did before there were feasts, but for tips.
 - What the page shows and does, and that it doesn't panic. That includes drawing the right beads,
-  offer, mark or forecast, hiding an order until it opens, which advice Leela picks and her words
-  for it, keeping a name, the ending, Undo, double presses and playing in two tabs.
+  offer, mark or forecast, hiding an order until it opens, which advice Leela picks, the wording of
+  advice, questions and refusals, keeping a name, the ending, Undo, double presses and playing in
+  two tabs.
 
 ## Where the brief was silent
 
