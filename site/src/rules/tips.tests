@@ -3,16 +3,23 @@ import json
 
 import ./accounts { earned_by, takings_in }
 import ./customers { Customer }
+import ./fruit { Flavor }
 import ./game { Game, without_tips }
 import ./moves { BedId, Move }
+import ./notebook { VarietyId }
 
 // The last release without tips saved this in month 4, just after Mina had bought Silk Tusk.
 pub const before_tips: Str = embed "samples/before_tips.json"
 
+// When tips went by variety, this was saved with seed 26 in month 7. Mina had just bought Sunday
+// Sickle, and had tipped for it as she had for its twin.
+pub const two_tips_for_one_fruit: Str = embed "samples/two_tips_for_one_fruit.json"
+
 // It's month 4, and both are ripe and tasted.
-pub fn two_new_bananas(seed: u32 = 0) -> Game {
+pub fn two_new_bananas(seed: u32 = 0, father: BedId = 3, first: VarietyId = 4) -> Game {
   var game = Game(seed)
-  for move in [Move.cross(0, 3), :plant_seedling(4, 4), :plant_seedling(5, 5)] { game.play(move) }
+  game.play(:cross(0, father))
+  for i in 0..2 { game.play(:plant_seedling(first + i, 4 + i)) }
   tend_until(edit game, 4)
   for bed in [4, 5] { game.play(:taste(bed)) }
   game
@@ -55,10 +62,28 @@ test "each regular tips once for each variety, and a side shoot isn't new" {
   expect game.coins == 300 and earned_by(game.sales, game.deliveries, 4) == 220
 }
 
-test "a seedling is new even if another has the same sets" {
+test "a seedling isn't new to a regular who has bought its twin" {
   var game = two_new_bananas(seed: 26)
   expect game.genome_in(4) == game.genome_in(5) and sell(edit game, 4, :mina) == 80
-  expect game.tip_from(:mina, 4) == 0 and game.tip_from(:mina, 5) == 20
+  tend_until(edit game, 7)
+  expect sell(edit game, 5, :mina) == 60 and game.coins == 140
+}
+
+test "nor is one with other sets, if its fruit is the same" {
+  var game = two_new_bananas(seed: 19, father: 1, first: 5)
+  expect game.variety(5).genome.any(set => not game.variety(6).genome.has(set))
+  expect [5, 6].all(id => game.variety(id).fruit().flavor == Flavor { sweetness: 6, starch: 7 })
+  expect sell(edit game, 4, :leela) == 80
+  tend_until(edit game, 5)
+  expect sell(edit game, 5, :leela) == 60 and game.coins == 140
+}
+
+test "a sale in an older save counts as the first time for that fruit's twin" {
+  var game = two_new_bananas(seed: 26)
+  game.play(:sell(4, :mina))
+  var loaded = json.decode<Game>(json.encode(without_tips(game)))
+  tend_until(edit loaded, 7)
+  expect sell(edit loaded, 5, :mina) == 60
 }
 
 test "a delivery earns no tip, and doesn't use one up" {

@@ -3,7 +3,7 @@ import test_tabs { BrowserTab, css }
 
 import ../helpers { first_harvest, open_after, open_game, saved_game, select_bed }
 import ../rules/customers { Customer }
-import ../rules/tips { before_tips, tend_until, two_new_bananas }
+import ../rules/tips { before_tips, tend_until, two_new_bananas, two_tips_for_one_fruit }
 import ../rules/wedding { wedding_game }
 
 with test_tabs
@@ -111,6 +111,29 @@ test "a bubble offers the new banana over one that's known, and a side shoot isn
   expect bubble(tab, :mina) == ["That's perfect!", "★★★★★ +60"] and coins(tab) == "300"
   tab.click("Your varieties")
   expect tab.texts(css(".almanac tbody tr > :last-child"))[4..] == ["220", "80"]
+}
+
+test "twins get the same offer, before and after one of them is sold" {
+  var game = two_new_bananas(seed: 26)
+  tab = open_game(game)
+  expect [5, 6].map(bed => offer_from(tab, :mina, bed)) == [with_tip, with_tip]
+
+  game.play(:sell(4, :mina))
+  tend_until(edit game, 7)
+  tab.store(:local, "game", json.encode(game))
+  expect coins(tab) == "80" and bubble(tab, :mina)[1..] == ["Sell Silk Bangle", without_tip]
+  expect [5, 6].map(bed => offer_from(tab, :mina, bed)) == [without_tip, without_tip]
+  tab.click(css(".offers b", text: "Sell to Mina"))
+  expect bubble(tab, :mina) == ["That's perfect!", "★★★★★ +60"] and coins(tab) == "140"
+}
+
+test "a save with two tips for one fruit keeps its coins and its takings" {
+  tab = open_after([])
+  tab.store(:local, "game", two_tips_for_one_fruit)
+  tab.reload()
+  tab.click("Takings")
+  expect coins(tab) == "160"
+  expect tab.is_visible("Month 4: 80 coins") and tab.is_visible("Month 7: 80 coins")
 }
 
 test "the tip is the same for one hand as for six, and there's none for four stars or for seeds" {
