@@ -6,7 +6,7 @@ import ../genetics { Genome }
 import ../market { Offer, best_offer, has_changed, offer_for }
 import ../moves { BedId }
 import ../plant { Plant }
-import ./tipping { tip_due }
+import ./tipping { has_bought, tip_due }
 import ./trial { after }
 
 fn harvest(game: Game, bed: BedId) -> (Fruit, Hands)? {
@@ -91,6 +91,25 @@ pub proof fn pedigree_earns_nothing(
   claim if price_paid(one, one_bed, customer) is some(paid)
       and price_paid(other, other_bed, customer) is some(other_paid) {
     paid == other_paid and paid > 0
+  }
+}
+
+// So is all that they pay, tip included, if they've bought the same fruits in both games.
+pub proof fn pedigree_earns_no_tip(
+  one: Game,
+  one_bed: BedId,
+  other: Game,
+  other_bed: BedId,
+  customer: Customer,
+) {
+  require harvest(one, one_bed) == harvest(other, other_bed)
+  require every fruit: Fruit {
+    has_bought(one, customer, fruit) == has_bought(other, customer, fruit)
+  }
+
+  claim if earnings(one, one_bed, customer) is some(paid)
+      and earnings(other, other_bed, customer) is some(other_paid) {
+    paid == other_paid
   }
 }
 

@@ -1,39 +1,41 @@
 // When a regular tips. selling.stet says that a sale pays its price and `tip_due`.
 import ../customers { Customer }
-import ../fruit { fruit_of }
+import ../fruit { Fruit, fruit_of }
 import ../game { Game }
 import ../moves { BedId, Move }
-import ../notebook { VarietyId }
-import ../plant { Plant }
 import ./trial { after, after_all }
 
-spec fn has_bought(game: Game, customer: Customer, variety: VarietyId) -> Bool {
-  any sale in game.sales { sale.customer == customer and sale.variety == variety }
+spec fn fruit_in(game: Game, bed: BedId) -> Fruit? { fruit_of(try game.genome_in(bed)) }
+
+pub spec fn has_bought(game: Game, customer: Customer, fruit: Fruit) -> Bool {
+  any sale in game.sales {
+    sale.customer == customer and fruit_of(game.variety(sale.variety).genome) == fruit
+  }
 }
 
 pub spec fn tip_due(game: Game, bed: BedId, customer: Customer) -> Int {
-  if game.plant_in(bed) is some(plant)
-      and not has_bought(game, customer, plant.variety)
-      and customer.stars(fruit_of(game.variety(plant.variety).genome)) == 5 {
+  if fruit_in(game, bed) is some(fruit)
+      and not has_bought(game, customer, fruit)
+      and customer.stars(fruit) == 5 {
     20
   } else {
     0
   }
 }
 
-// A first time is used up by selling that variety to that regular, and by no other move. So a
+// A first time is used up by selling that fruit to that regular, and by no other move. So a
 // delivery doesn't use it, and neither does a sale to someone else.
 pub proof fn only_its_own_sale_uses_a_first_time(
   before: Game,
   move: Move,
   customer: Customer,
-  variety: VarietyId,
+  fruit: Fruit,
 ) {
   spec is_that_sale =
-    move is :sell(bed, buyer) and buyer == customer and before.plant_in(bed)?.variety == variety
+    move is :sell(bed, buyer) and buyer == customer and fruit_in(before, bed) == fruit
 
   claim if after(before, move) is some(game) {
-    has_bought(game, customer, variety) == (has_bought(before, customer, variety) or is_that_sale)
+    has_bought(game, customer, fruit) == (has_bought(before, customer, fruit) or is_that_sale)
   }
 }
 
@@ -50,31 +52,31 @@ pub proof fn nobody_tips_for_less_than_five_stars(game: Game, bed: BedId, custom
   claim earns_no_tip(game, bed, customer)
 }
 
-// Once a regular has bought a variety, they never tip for it, from any bed and after any moves.
-pub proof fn nobody_tips_twice_for_one_variety(
+// Once a regular has bought a fruit, they never tip for it, from any plant and after any moves.
+pub proof fn nobody_tips_twice_for_one_fruit(
   before: Game,
   first_bed: BedId,
   moves: [Move],
   second_bed: BedId,
   customer: Customer,
-  plant: Plant,
+  fruit: Fruit,
 ) {
-  require before.plant_in(first_bed) == plant
+  require fruit_in(before, first_bed) == fruit
   claim if after(before, :sell(first_bed, customer)) is some(game)
-      and after_all(game, moves).plant_in(second_bed)?.variety == plant.variety {
+      and fruit_in(after_all(game, moves), second_bed) == fruit {
     earns_no_tip(after_all(game, moves), second_bed, customer)
   }
 
   if after(before, :sell(first_bed, customer)) is some(game) {
-    stays_bought(game, moves, customer, plant.variety)
+    stays_bought(game, moves, customer, fruit)
   }
 }
 
-proof fn stays_bought(game: Game, moves: [Move], customer: Customer, variety: VarietyId) {
-  require has_bought(game, customer, variety)
-  claim has_bought(after_all(game, moves), customer, variety)
+proof fn stays_bought(game: Game, moves: [Move], customer: Customer, fruit: Fruit) {
+  require has_bought(game, customer, fruit)
+  claim has_bought(after_all(game, moves), customer, fruit)
 
   if moves.first() is some(move) {
-    stays_bought(after(game, move) else game, moves[1..], customer, variety)
+    stays_bought(after(game, move) else game, moves[1..], customer, fruit)
   }
 }
