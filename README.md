@@ -41,15 +41,17 @@ It's written in Stet, whose pages are experimental. It has been tried only in Ch
 
 ## Tips
 
-- The first time that you sell a regular a variety to which they give five stars, they add a tip of
+- The first time that you sell a regular a fruit to which they give five stars, they add a tip of
   20 coins to the price, whatever the bunch's size. Each regular has their own first time.
-- A side shoot is the same variety. Each seedling is a new one, even if another has the same sets.
-- A regular never tips twice for one variety, or for less than five stars.
+- A fruit is new to a regular until they've bought one with the same sweetness, starch and seeds,
+  whatever its name, sets or parents.
+- A regular never tips twice for one fruit, or for less than five stars.
 - A sale pays just what its button showed, which is the price and any tip. The button in a
   customer's bubble offers the bunch that earns most, tip included.
 - A delivery earns no tip, and doesn't use one up. Undo takes a tip back, and it can be earned again.
 - Takings and a variety's earnings count tips.
-- The sales in a save from before there were tips earned none, and count as first times.
+- An older save keeps its coins and takings, whether it has no tips or two for one fruit. Its sales
+  count as first times.
 
 ## The rules that it keeps
 
@@ -79,9 +81,10 @@ These are **proved** for every game and every move. Most of the claims are in
   every sell button first checks that its offer still stands. A customer's best offer is their
   highest, tip included.
 - **Tips** (tipping.stet, selling.stet). A sale has a tip of 20 coins just when the regular gives
-  five stars and hasn't bought that variety before, and otherwise has none. Once they've bought it,
-  they never tip for it, from any bed and after any run of moves. No other move uses up their first
-  time, so a delivery doesn't.
+  five stars and hasn't bought fruit of that sweetness, starch and seeds before, and otherwise has
+  none. Once they've bought it, they never tip for it, from any plant and after any run of moves. No
+  other move uses up their first time, so a delivery doesn't. All that a regular pays, tip included,
+  depends only on the bunch's size and fruit, and on the fruits that they've bought before.
 - **Recipes** (recipes.stet). A game's three hosts differ, and no move changes an order. Every
   recipe earns five stars from its host, and resists every blight that has come when its order opens.
   The first two are possible children of two ancestors. The wedding's is a possible grandchild, with

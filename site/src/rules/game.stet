@@ -7,6 +7,7 @@ import ./calendar { Month, last_month, weather_in }
 import ./customers { Customer, draw_customers }
 import ./dice { after_throws }
 import ./feasts { Delivery, Feast, Order, draw_order, feast_in, prizes_for }
+import ./fruit { Fruit }
 import ./genetics { Genome, die_sides, is_fertile }
 import ./moves { BedId, Move, Refusal, bed_count, every_bed }
 import ./names { Name, made_up_name }
@@ -141,10 +142,11 @@ pub fn Game.sale_to(self, customer: Customer) -> Sale? {
   @sales.last_where(sale => sale.month == @month and sale.customer == customer)
 }
 
-// Any earlier sale uses up the first time, even one from before there were tips.
-pub fn Game.tip_from(self, customer: Customer, variety: VarietyId) -> Tip {
-  is_new = not @sales.any(sale => sale.customer == customer and sale.variety == variety)
-  if is_new and customer.stars(@variety(variety).fruit()) == 5 { tip_for_something_new } else { 0 }
+// Any earlier sale of this fruit uses up the first time, even one from before there were tips.
+pub fn Game.tip_from(self, customer: Customer, fruit: Fruit) -> Tip {
+  is_new =
+    not @sales.any(sale => sale.customer == customer and @variety(sale.variety).fruit() == fruit)
+  if is_new and customer.stars(fruit) == 5 { tip_for_something_new } else { 0 }
 }
 
 pub fn Game.play(edit self, move: Move) fails Refusal {
@@ -231,8 +233,9 @@ fn Game.sell(edit self, bed: BedId, customer: Customer) {
   plant = @ripe_plant(bed)
   if not @variety(plant.variety).is_tasted { fail Refusal.untasted }
   if not @customers().has(customer) or @sale_to(customer) is not none { fail Refusal.no_customer }
-  coins = customer.price(@variety(plant.variety).fruit(), plant.hands())
-  tip = @tip_from(customer, plant.variety)
+  fruit = @variety(plant.variety).fruit()
+  coins = customer.price(fruit, plant.hands())
+  tip = @tip_from(customer, fruit)
   @coins += coins + tip
   @sales.push(Sale { month: @month, customer, variety: plant.variety, coins, tip })
   @beds[bed] = :planted(Plant { ..plant, stage: :resting })

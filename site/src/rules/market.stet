@@ -20,7 +20,7 @@ pub fn Offer.total(self) -> Int { @coins + @tip }
 // Returns what the customer would pay for a bed's bunch, or none if it can't be sold to them now.
 pub fn offer_for(game: Game, bed: BedId, customer: Customer) -> Offer? {
   if game.refusal(:sell(bed, customer)) is not none { return none }
-  tip = game.tip_from(customer, (try game.plant_in(bed)).variety)
+  tip = game.tip_from(customer, (try game.variety_in(bed)).fruit())
   Offer { ..try valuation(game, bed, customer), tip }
 }
 

@@ -49,7 +49,7 @@ test "a regular tips for five stars, and not for fewer" {
   expect takings_in(game.sales, game.deliveries, 4) == coins
 }
 
-test "each regular tips once for each variety, and a side shoot isn't new" {
+test "each regular tips once for each fruit, and a side shoot isn't new" {
   var game = two_new_bananas()
   expect sell(edit game, 4, :mina) == 80
   tend_until(edit game, 6)

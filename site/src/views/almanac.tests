@@ -68,5 +68,7 @@ test "the guide gives each feast's terms" {
 }
 
 test "the guide explains tips" {
-  expect open_after([]).has_text(css(".about-tips"), "five stars, they add a tip of 20 coins")
+  tab = open_after([])
+  expect tab.has_text(css(".about-tips"), "five stars, they add a tip of 20 coins")
+  expect tab.has_text(css(".about-tips"), "same sweetness, starch and seeds, whatever its name")
 }

@@ -47,7 +47,7 @@ pub view Guide() {
         "A hand of bananas fetches from {coins_a_hand(1)} coin for one star to {coins_a_hand(5)} for five. End month {last_month} with {land_price.with_commas()} coins to buy the land."
       </p>
       <p class="about-tips">
-        "The first time that you sell a regular a variety that they give five stars, they add a tip of {tip_for_something_new} coins, whatever the bunch's size. Each regular has their own first time. A side shoot is the same variety, so it isn't new. A delivery to a feast earns no tip, and doesn't use one up."
+        "The first time that you sell a regular a fruit that they give five stars, they add a tip of {tip_for_something_new} coins, whatever the bunch's size. Each regular has their own first time. A fruit isn't new if they've bought one with the same sweetness, starch and seeds, whatever its name, sets or parents. A delivery to a feast earns no tip, and doesn't use one up. In an older save, every sale counts as a first time, and you keep any tips."
       </p>
     </article>
     <article>
