@@ -28,6 +28,26 @@ pub fn open_game(game: Game) -> BrowserTab {
 // The page numbers the beds from 1.
 pub fn select_bed(tab: BrowserTab, number: Int) { tab.click(css("#bed-{number} .plot")) }
 
+pub type Pointer = mouse | finger
+
+// Presses a spot in the window, whatever is there. The browser counts each of these as a first
+// click, as it does when the pointer has slipped a little.
+pub fn press_at(tab: BrowserTab, pointer: Pointer, x: F64, y: F64) {
+  target = if tab.count(css("dialog")) > 0 { css("dialog") } else { css("body") }
+  frame = tab.bounding_box(target)
+  match pointer {
+    :mouse => {
+      tab.point_at(target, x - frame.x, y - frame.y)
+      tab.pointer_down()
+      tab.pointer_up()
+    }
+    :finger => {
+      tab.finger_down(target, x - frame.x, y - frame.y)
+      tab.finger_up()
+    }
+  }
+}
+
 pub fn saved_game(tab: BrowserTab) -> Game {
   json.decode<Game>(tab.stored(:local, "game") else panic("the game was saved"))
 }

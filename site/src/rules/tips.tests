@@ -15,12 +15,18 @@ pub const before_tips: Str = embed "samples/before_tips.json"
 // Sickle, and had tipped for it as she had for its twin.
 pub const two_tips_for_one_fruit: Str = embed "samples/two_tips_for_one_fruit.json"
 
-// It's month 4, and both are ripe and tasted.
-pub fn two_new_bananas(seed: u32 = 0, father: BedId = 3, first: VarietyId = 4) -> Game {
+// It's month 4, and both are ripe.
+pub fn two_untasted_bananas(seed: u32 = 0, father: BedId = 3, first: VarietyId = 4) -> Game {
   var game = Game(seed)
   game.play(:cross(0, father))
   for i in 0..2 { game.play(:plant_seedling(first + i, 4 + i)) }
   tend_until(edit game, 4)
+  game
+}
+
+// The same, once both have been tasted.
+pub fn two_new_bananas(seed: u32 = 0, father: BedId = 3, first: VarietyId = 4) -> Game {
+  var game = two_untasted_bananas(seed: seed, father: father, first: first)
   for bed in [4, 5] { game.play(:taste(bed)) }
   game
 }

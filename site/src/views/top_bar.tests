@@ -1,6 +1,6 @@
 import test_tabs { BrowserTab, css, wait }
 
-import ../helpers { open_after, open_game, saved_game }
+import ../helpers { Pointer, open_after, open_game, press_at, saved_game }
 import ../rules/gardener { play_until }
 import ../rules/moves { Move }
 
@@ -32,25 +32,10 @@ test "a double click in month 29 leaves the last month to be played" {
   expect date(tab) == "June, month 30 of 30" and tab.is_visible("Count the coins")
 }
 
-type Pointer = mouse | finger
-
-// Presses the spot where the month's button is, even if a dialog now covers it. The browser counts
-// each of these as a first click, as it does when the pointer has slipped a little.
+// Presses the spot where the month's button is, even if a dialog now covers it.
 fn press_its_spot(tab: BrowserTab, pointer: Pointer) {
-  target = if tab.count(css("dialog")) > 0 { css("dialog") } else { css(".next") }
-  (button, frame) = (tab.bounding_box(css(".next")), tab.bounding_box(target))
-  (x, y) = (button.x + 20.0 - frame.x, button.y + 20.0 - frame.y)
-  match pointer {
-    :mouse => {
-      tab.point_at(target, x, y)
-      tab.pointer_down()
-      tab.pointer_up()
-    }
-    :finger => {
-      tab.finger_down(target, x, y)
-      tab.finger_up()
-    }
-  }
+  button = tab.bounding_box(css(".next"))
+  press_at(tab, pointer, button.x + 20.0, button.y + 20.0)
 }
 
 test "a double click does just what a single one does, in every kind of month" {
