@@ -1,7 +1,9 @@
-import test_tabs { BrowserTab, css, wait }
+import test_tabs { BoundingBox, BrowserTab, css, wait }
 
 import ./helpers { Pointer, open_game, press_at, saved_game }
+import ./rules/game { Game }
 import ./rules/tips { two_untasted_bananas }
+import ./rules/wedding { wedding_game }
 
 with test_tabs
 
@@ -52,4 +54,78 @@ test "quick clicks on the drops of two beds water both" {
   wait(200ms)
   tab.click("Water bed 2")
   expect tab.texts(css(".barrel")) == ["1 can of water left"]
+}
+
+fn idle_for(months: Int) -> Game {
+  var game = Game(0)
+  for _ in 0..months { game.play(:end_month) }
+  game
+}
+
+// Every button that opens a dialog, each with a game and the presses that lead up to it.
+fn each_opener() -> (Game, List<Text>, Text) {
+  each<(Game, List<Text>, Text)>(
+    (two_untasted_bananas(), [], "Taste bed 5"),
+    (two_untasted_bananas(), [], "Seed tray (1)"),
+    (idle_for(0), [], "Cross"),
+    (idle_for(0), ["Cross"], "Pollinate"),
+    (idle_for(0), [], "Dig up"),
+    (idle_for(0), [], "New game"),
+    (wedding_game(29), [], css(".deliver")),
+    (wedding_game(29), [css("#bed-6 .plot")], "Deliver to Tomas's wedding"),
+    (idle_for(8), [], "Next month"),
+    (idle_for(29), [], "Count the coins"),
+    (idle_for(29), ["Count the coins"], "End the game"),
+    (idle_for(30), [], "See the result"),
+  )
+}
+
+// Where a button is, once it has been scrolled to and has stopped moving.
+fn settled_box(tab: BrowserTab, target: Str) -> BoundingBox {
+  tab.hover(target)
+  wait(1s)
+  tab.bounding_box(target)
+}
+
+test "whichever button opens a dialog, a second press on or near that spot does nothing" {
+  set_time_limit(2m)
+  (game, steps, opener) = each_opener()
+  (pointer, width, height) = each<(Pointer, Int, Int)>((:mouse, 1280, 650), (:finger, 390, 844))
+  tab = open_game(game)
+  tab.set_frame_rate(10)
+  tab.resize(width, height)
+  for step in steps { tab.click(step) }
+  button = settled_box(tab, opener)
+  (x, y) = (button.x + button.width / 2.0, button.y + button.height / 2.0)
+  press_at(tab, pointer, x, y)
+  after_one = (saved_game(tab), tab.texts(css("dialog")), tab.texts(css("dialog :focus")))
+  expect after_one.1.size == 1
+  for (gap, right, down) in [(200ms, 25.0, -25.0), (200ms, -3.0, 0.0), (99ms, 0.0, 0.0)] {
+    wait(gap)
+    press_at(tab, pointer, x + right, y + down)
+    expect (saved_game(tab), tab.texts(css("dialog")), tab.texts(css("dialog :focus"))) == after_one
+  }
+}
+
+test "a click outside still closes a dialog half a second later, or at once from elsewhere" {
+  set_time_limit(2m)
+  (gap, distance) = each((500ms, 0.0), (0ms, 60.0))
+  tab = open_game(idle_for(0))
+  button = settled_box(tab, "Taste bed 1")
+  (x, y) = (button.x + 5.0, button.y + 5.0)
+  for _ in 0..2 { press_at(tab, :mouse, x, y) }
+  expect tab.count(css("dialog")) == 1
+  wait(gap)
+  press_at(tab, :mouse, x, y + distance)
+  expect tab.count(css("dialog")) == 0
+}
+
+test "a key answers a dialog at once, even just after a press that was dropped" {
+  set_time_limit(2m)
+  tab = open_game(idle_for(0))
+  button = settled_box(tab, "Taste bed 1")
+  for _ in 0..2 { press_at(tab, :mouse, button.x + 5.0, button.y + 5.0) }
+  expect tab.count(css("dialog")) == 1
+  tab.press(each("enter", "space", "escape"))
+  expect tab.count(css("dialog")) == 0
 }
