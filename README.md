@@ -168,6 +168,10 @@ These are **only tested**:
 - A click or tap on the month's button that comes less than half a second after the one before is
   part of the same press. It does nothing, even to a dialog that the first one opened. Each separate
   press of a key counts.
+- Whichever button opens a dialog, a second click or tap within 40 pixels of that spot, less than
+  half a second later, does nothing. So one press, single or double, never both opens a dialog and
+  answers or closes it. Keys, later clicks, clicks further away and quick clicks in the garden all
+  count.
 - Ending month 30 asks first just when a bunch is ripe, tasted or not, and a customer is waiting or
   the wedding would take it. It says how many could still be sold, if any, which is the fewer of the
   bunches and the customers, and whether the wedding would take one. A yes sells nothing.
@@ -186,7 +190,7 @@ These are **only tested**:
 | rules/ | The whole game as plain values and functions, with its claims. Start at game.stet |
 | rules/promises/ | The proved rules, none of whose code runs |
 | session.stet, keys.stet | The saved game, the selection, the open dialog, Undo and the shortcuts |
-| double_press.stet | What counts as one press of the month's button |
+| double_press.stet | What counts as one press of the month's button, or of one that opens a dialog |
 | views/ | The parts of the page, each with its styles and its tests |
 | art/ | The SVG drawings |
 

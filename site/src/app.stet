@@ -2,6 +2,7 @@ import widgets/dialog
 import widgets/toasts
 import widgets/tooltips
 
+import ./double_press
 import ./keys
 import ./rules/calendar { weather_in }
 import ./rules/market { bunches_at_stake, has_changed, is_order_at_stake }
@@ -35,7 +36,7 @@ claim before session.play(move) {
 }
 
 view Page() {
-  <div class="light" on.keydown={keys.press(event)}>
+  <div class="light" on.mount={double_press.guard_dialogs()} on.keydown={keys.press(event)}>
     <TopBar/>
     <main>
       <div class="play">

@@ -87,23 +87,27 @@ fn settled_box(tab: BrowserTab, target: Str) -> BoundingBox {
   tab.bounding_box(target)
 }
 
+fn state_of(tab: BrowserTab) -> (Game, List<Text>, Text) {
+  (saved_game(tab), tab.texts(css("dialog")), tab.name_of(css(":focus")))
+}
+
 test "whichever button opens a dialog, a second press on or near that spot does nothing" {
   set_time_limit(2m)
   (game, steps, opener) = each_opener()
   (pointer, width, height) = each<(Pointer, Int, Int)>((:mouse, 1280, 650), (:finger, 390, 844))
   tab = open_game(game)
-  tab.set_frame_rate(10)
+  tab.set_reduced_motion(true)
   tab.resize(width, height)
   for step in steps { tab.click(step) }
   button = settled_box(tab, opener)
   (x, y) = (button.x + button.width / 2.0, button.y + button.height / 2.0)
   press_at(tab, pointer, x, y)
-  after_one = (saved_game(tab), tab.texts(css("dialog")), tab.texts(css("dialog :focus")))
-  expect after_one.1.size == 1
+  expect tab.count(css("dialog")) == 1
+  after_one = state_of(tab)
   for (gap, right, down) in [(200ms, 25.0, -25.0), (200ms, -3.0, 0.0), (99ms, 0.0, 0.0)] {
     wait(gap)
     press_at(tab, pointer, x + right, y + down)
-    expect (saved_game(tab), tab.texts(css("dialog")), tab.texts(css("dialog :focus"))) == after_one
+    expect state_of(tab) == after_one
   }
 }
 
