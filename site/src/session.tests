@@ -1,8 +1,9 @@
 import json
-import test_tabs { css, open_tab }
+import test_tabs { BrowserTab, css, open_tab }
 
-import ./helpers { open_after }
+import ./helpers { open_after, saved_game }
 import ./rules/game { Game }
+import ./rules/moves { Move }
 
 with test_tabs
 
@@ -134,4 +135,54 @@ test "a yes that comes after another tab's move changes nothing, and the player 
   first.click(yes)
   expect first.is_visible("The garden has changed in another tab, so nothing was done.")
   expect first.stored(:local, "game") == before
+}
+
+const stale_notice = "The garden has changed in another tab, so nothing was done."
+
+// Another tab makes these moves, and this one doesn't hear of them.
+fn miss(tab: BrowserTab, moves: [Move]) -> Game {
+  var newest = saved_game(tab)
+  for move in moves { newest.play(move) }
+  tab.store(:local, "game", json.encode(newest), is_heard: false)
+  newest
+}
+
+test "Undo in a tab that has missed five months changes nothing, and shows the newest game" {
+  tab = open_after([])
+  tab.click("Water bed 1")
+  newest = miss(tab, List.filled(5, Move.end_month))
+  if each(true, false) { tab.click("Undo") } else { tab.press("u") }
+  expect saved_game(tab) == newest and tab.is_visible(stale_notice)
+  expect tab.texts(css(".date")) == ["June, month 6 of 30"] and tab.is_disabled("Undo")
+}
+
+test "Dig up in a tab that has missed the loss of a copy changes nothing, and then asks" {
+  tab = open_after([])
+  tab.click("Side shoot")
+  newest = miss(tab, [:dig_up(4)])
+  tab.click("Dig up")
+  expect saved_game(tab) == newest and tab.is_visible(stale_notice)
+  expect tab.texts(css("#bed-1 b, #bed-5 b")) == ["Honey Finger", "Empty bed"]
+  expect tab.count(css("dialog")) == 0
+  tab.click("Dig up")
+  expect tab.is_visible("Dig up your last Honey Finger?")
+}
+
+test "after a move in a tab that had missed others, Undo takes back just that move" {
+  tab = open_after([])
+  tab.click("Water bed 1")
+  newest = miss(tab, [:end_month])
+  tab.click("Water bed 2")
+  tab.click("Undo")
+  expect saved_game(tab) == newest and tab.is_disabled("Undo")
+}
+
+test "Play again doesn't erase a game that another tab has begun, unheard" {
+  tab = open_after(List.filled(30, Move.end_month))
+  tab.press("n")
+  tab.store(:local, "game", json.encode(Game(1)), is_heard: false)
+  newest = miss(tab, [:end_month])
+  tab.click("Play again")
+  expect saved_game(tab) == newest and tab.is_visible(stale_notice)
+  expect tab.count(css("dialog")) == 0 and tab.texts(css(".date")) == ["February, month 2 of 30"]
 }
