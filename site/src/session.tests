@@ -1,7 +1,7 @@
 import json
 import test_tabs { BrowserTab, css, open_tab }
 
-import ./helpers { open_after, saved_game }
+import ./helpers { open_after, saved_game, select_bed }
 import ./rules/game { Game }
 import ./rules/moves { Move }
 
@@ -185,4 +185,70 @@ test "Play again doesn't erase a game that another tab has begun, unheard" {
   tab.click("Play again")
   expect saved_game(tab) == newest and tab.is_visible(stale_notice)
   expect tab.count(css("dialog")) == 0 and tab.texts(css(".date")) == ["February, month 2 of 30"]
+}
+
+type Chore = water(WildBed) | dig_up(WildBed) | end_month
+type WildBed = Int where 0 <= it < 4
+type Step = here(Chore) | elsewhere(Chore, is_heard: Bool) | undo
+type Steps = List<Step> where it.size <= 8
+
+fn move_for(chore: Chore) -> Move {
+  match chore {
+    :water(bed) => :water(bed)
+    :dig_up(bed) => :dig_up(bed)
+    :end_month => :end_month
+  }
+}
+
+test "however two tabs take turns, one takes back only its own moves and digs only what it shows" (
+  steps: Steps,
+) {
+  set_time_limit(2m)
+  tab = open_after([:plant_shoot(0, 4), :plant_shoot(1, 5)])
+  var expected = saved_game(tab), is_stale = false
+
+  // The game before each of this tab's moves, since the other's last.
+  var undoable = List<Game>()
+  for step in steps + [Step.undo, :undo] {
+    match step {
+      :elsewhere(chore, is_heard) => {
+        expected.play(move_for(chore)) catch _ { continue }
+        tab.store(:local, "game", json.encode(expected), is_heard: is_heard)
+        undoable.clear()
+        is_stale = not is_heard
+        continue
+      }
+      :undo => {
+        tab.press("u")
+        if undoable.pop() is some(earlier) { expected = earlier }
+      }
+      :here(chore) => {
+        match chore {
+          :water(bed) => {
+            select_bed(tab, bed + 1)
+            tab.press("w")
+          }
+          :dig_up(bed) => {
+            select_bed(tab, bed + 1)
+            if not tab.is_visible("Dig up") { continue }
+            tab.click("Dig up")
+            is_last =
+              expected.plant_in(bed) is some(plant) and expected.plants_of(plant.variety) == 1
+            expect tab.is_visible("Dig it up") == (is_last and not is_stale)
+            if is_last and not is_stale { tab.press_in("Dig it up", "enter") }
+          }
+          :end_month => tab.press("n")
+        }
+
+        if expected.refusal(move_for(chore)) is none and not (is_stale and chore is :dig_up(_)) {
+          if chore == :end_month { undoable.clear() } else { undoable.push(expected) }
+          expected.play(move_for(chore))
+        }
+      }
+    }
+
+    is_stale = false
+    expect saved_game(tab) == expected and tab.is_disabled("Undo") == undoable.is_empty()
+    expect tab.has_text(css(".date"), "month {expected.month} of")
+  }
 }
