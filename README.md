@@ -121,8 +121,8 @@ These are **proved** for every game and every move. Most of the claims are in
 **Where the proofs stop.** They cover the moves, and how orders, offers, marks, forecasts and advice
 are worked out. They take the game's tables and its random numbers as given.
 
-- Of the page itself, only the checks before a sale and before the game's end are proved. That they
-  go by the newest save, if another tab has moved, is only tested.
+- Of the page itself, only the checks before a sale, before digging and before the game's end are
+  proved to be made. That they go by the newest save, if another tab has moved, is only tested.
 - Undo and New game are outside the proofs, since they replace the whole game. So Undo can bring back
   a plant, return a seedling to the tray, or take back a prize or a tip.
 - A refusal may give any of several true reasons, so a side shoot may ask for water and then for a
@@ -181,6 +181,9 @@ These are **only tested**:
   "Sell or deliver" while an order is open. A delivery doesn't count as your first sale.
 - Tabs share one game. A yes to a question does nothing if another tab has moved since it was asked,
   and neither does a sell button whose offer another tab has changed.
+- In a tab that has missed another's moves, Undo and its key, Dig up and Play again change nothing.
+  They say that the garden has changed, and show the newest game. Undo never takes back a move that
+  another tab made.
 - If two bunches would earn the same, tip included, a bubble offers the one in the earlier bed.
 
 ## The code

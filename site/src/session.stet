@@ -49,6 +49,8 @@ fn is_final(move: Move) -> Bool {
 
 // Returns false, having told the player why, if the move is refused.
 pub fn play(move: Move) -> ignorable Bool {
+  // Undo has to go back to the newest save, which this tab may not have heard of.
+  @saved.read_again()
   before = copy @game
   @saved.change(it => it.play(move)) catch refusal {
     toasts.show(refusal.reason, kind: :warning)
@@ -76,6 +78,15 @@ pub fn confirm(question: Str, detail: Str, accept: Str, decline: Str) -> Bool {
   }
 
   is_sure
+}
+
+// Shows the newest save. Returns false, having told the player, if this tab had missed another's
+// moves, since they wouldn't know what they were about to destroy.
+pub fn was_up_to_date() -> Bool {
+  shown = copy @game
+  @saved.read_again()
+  if @game != shown { report_outside_change() }
+  @game == shown
 }
 
 fn report_outside_change() {
@@ -149,11 +160,13 @@ fn what_is_at_stake(bunches: Int, is_wanted: Bool) -> Text {
 }
 
 pub fn take_back() {
+  if not was_up_to_date() { return }
   var restored = copy @game
   if @history.undo(edit restored) { @saved.set(restored) }
 }
 
 pub fn start_over() {
+  if not was_up_to_date() { return }
   @saved.set(random_game())
   @selected_bed = 0
   forget_last_game()

@@ -252,3 +252,11 @@ test "however two tabs take turns, one takes back only its own moves and digs on
     expect tab.has_text(css(".date"), "month {expected.month} of")
   }
 }
+
+test "full storage isn't mistaken for another tab, so Undo and Dig up still work" {
+  tab = open_after([:plant_shoot(0, 4)])
+  tab.set_storage_full(true)
+  for target in ["Water bed 2", "Water bed 3", "Undo", "Dig up"] { tab.click(target) }
+  expect tab.texts(css(".barrel, #bed-1 b")) == ["2 cans of water left", "Empty bed"]
+  expect not tab.is_visible(stale_notice)
+}

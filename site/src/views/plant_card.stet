@@ -72,6 +72,7 @@ view ShootButton(from: BedId) {
 action dig_up(bed: BedId) {
   skip if running
 
+  if not session.was_up_to_date() { return }
   plant = session.game.plant_in(bed) else return
   if session.game.plants_of(plant.variety) == 1 {
     if not await confirm_loss(session.game.variety(plant.variety)) { return }
