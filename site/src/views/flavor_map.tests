@@ -1,6 +1,7 @@
 import test_tabs { BrowserTab, css, wait }
 
 import ../helpers { open_after, open_game, select_bed }
+import ../rules/tips { two_untasted_bananas }
 import ../rules/wedding { wedding_game }
 
 with test_tabs
@@ -17,6 +18,25 @@ test "the ring marks the guess until a tasting, and then sits one square to the 
   tab.click("Back to the garden")
   expect ring(tab) == ["286", "206"]
   expect tab.attribute(css(".wish-mina"), "transform") == "translate(258 206)"
+}
+
+const guess = "The ring is only a guess, until you taste it."
+const promise = "It has the recipe, so its fruit will be in the diamond."
+
+test "an untasted Recipe's ring is called a guess, and moves into the diamond when it's tasted" {
+  rest = "Those nearest to it pay most. Mina's birthday takes seedless fruit in the diamond."
+  tab = open_game(two_untasted_bananas())
+  select_bed(tab, 5)
+  expect tab.texts(css(".flavor-map figcaption")) == ["{guess} {rest}"]
+
+  // These are sweetness 7 with starch 4, and then with starch 3.
+  select_bed(tab, 6)
+  expect tab.texts(css(".flavor-map figcaption")) == ["{guess} {promise} {rest}"]
+  expect ring(tab) == ["230", "178"] and tab.count(css(".mark.guess")) == 1
+  tab.click("Taste bed 6")
+  tab.press("escape")
+  expect tab.texts(css(".flavor-map figcaption")) == ["The ring is this fruit. {rest}"]
+  expect ring(tab) == ["230", "206"] and tab.count(css(".mark.guess")) == 0
 }
 
 test "the host is picked out while the order is open" {
