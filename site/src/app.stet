@@ -36,7 +36,9 @@ claim before session.play(move) {
 }
 
 // No button digs up a plant until it has found that this tab shows the newest save.
-claim before session.play(move) { move is not :dig_up(_) or session.was_up_to_date returned true }
+claim before session.play(move) {
+  move is not :dig_up(_) or session.was_up_to_date returned true
+}
 
 view Page() {
   <div class="light" on.mount={double_press.guard_dialogs()} on.keydown={keys.press(event)}>

@@ -1,7 +1,8 @@
 import test_tabs { BrowserTab, css, wait }
 
 import ../helpers { open_after, open_game, select_bed }
-import ../rules/tips { two_untasted_bananas }
+import ../rules/moves { every_bed }
+import ../rules/tips { two_new_bananas, two_untasted_bananas }
 import ../rules/wedding { wedding_game }
 
 with test_tabs
@@ -37,6 +38,30 @@ test "an untasted Recipe's ring is called a guess, and moves into the diamond wh
   tab.press("escape")
   expect tab.texts(css(".flavor-map figcaption")) == ["The ring is this fruit. {rest}"]
   expect ring(tab) == ["230", "206"] and tab.count(css(".mark.guess")) == 0
+}
+
+test "in every bed, a ring is either the real fruit or is drawn and described as a guess" {
+  set_time_limit(2m)
+  game = each(
+    two_untasted_bananas(),
+    two_new_bananas(),
+    wedding_game(1),
+    wedding_game(23),
+    wedding_game(26),
+  )
+  tab = open_game(game)
+  for bed in every_bed {
+    variety = game.variety_in(bed) else continue
+    select_bed(tab, bed + 1)
+    (words, flavor) = (css(".flavor-map figcaption"), variety.fruit().flavor)
+    is_guess = not variety.is_tasted
+    is_marked = tab.count(css("#bed-{bed + 1} .as-recipe")) == 1
+    expect is_guess or ring(tab) == ["{across(flavor.sweetness)}", "{down(flavor.starch)}"]
+    expect tab.has_text(words, "is this fruit") == not is_guess
+    expect tab.has_text(words, guess) == is_guess
+      and (tab.count(css(".mark.guess")) == 1) == is_guess
+    expect tab.has_text(words, promise) == (is_guess and is_marked)
+  }
 }
 
 test "the host is picked out while the order is open" {

@@ -5,7 +5,9 @@ import ../feasts { Feast, Order, orders_by_valley }
 import ../fruit { fruit_of }
 import ../game { Game }
 import ../genetics { ChromosomeSet, Genome, possible_children }
+import ../marks { mark_for }
 import ../notebook { ancestors }
+import ./marking { has_three_different_sets, the_recipes_fruit_is_the_same_in_any_order }
 
 const wild = ancestors.map(ancestor => ancestor.genome)
 const children = wild.flat_map(hers => wild.flat_map(his => possible_children(hers, his)))
@@ -43,6 +45,28 @@ const true_orders =
 pub proof fn every_recipe_is_true(game: Game, feast: Feast) {
   claim game.order_for(feast).feast == feast
   claim true_orders[Int(game.valley())].has(game.order_for(feast))
+}
+
+// So a plant that's marked Recipe needn't be tasted to know that its fruit is in the chart's
+// diamond.
+pub proof fn a_marked_recipe_earns_five_stars(game: Game, feast: Feast, sets: Genome) {
+  require mark_for(sets, game.order_for(feast).recipe) == :recipe
+  claim game.order_for(feast).host.stars(fruit_of(sets)) == 5
+
+  spec order = game.order_for(feast)
+  every_recipe_pleases_its_host(game.valley(), order)
+  the_recipes_fruit_is_the_same_in_any_order(sets, order.recipe)
+}
+
+proof fn every_recipe_pleases_its_host(valley: Valley, order: Order) {
+  require orders_by_valley[Int(valley)].has(order)
+  claim has_three_different_sets(order.recipe) and order.host.stars(fruit_of(order.recipe)) == 5
+
+  prove orders_by_valley.all(
+    orders => orders.all(
+      it => has_three_different_sets(it.recipe) and it.host.stars(fruit_of(it.recipe)) == 5
+    )
+  )
 }
 
 pub proof fn each_feast_has_its_own_host(game: Game, one: Feast, other: Feast) {
