@@ -97,8 +97,9 @@ These are **proved** for every game and every move. Most of the claims are in
   bunch the order's card offers is only tested.
 - **Marks** (marking.stet). A plant is marked as the recipe just when it has those three sets, and
   any plant that could be its parent is marked as a parent. The forecast's chance of a mark is the
-  share of its possible children that have one, to the nearest percent. That no other plant is
-  marked as a parent is only tested.
+  share of its possible children that have one, to the nearest percent. A plant that's marked as the
+  recipe earns five stars from the host (recipes.stet). That no other plant is marked as a parent is
+  only tested.
 - **Every move** (permission.stet, changes.stet). A move is accepted just when the rules allow it,
   and changes only what it should of the beds, notebook, tray, coins, barrel and calendar. No
   variety's sets or parents ever change. A refused move changes nothing, no move panics, and your
@@ -147,7 +148,7 @@ These are **only tested**:
 - That a game reads back as it was saved, that older saves still load, and that the same seed and
   moves give what they did before there were feasts, but for tips.
 - What the page shows and does, and that it doesn't panic. That includes drawing the right beads,
-  offer, mark or forecast, hiding an order until it opens, which advice Leela picks, the wording of
+  offer, mark, ring or forecast, hiding an order until it opens, which advice Leela picks, the wording of
   advice, questions and refusals, keeping a name, the ending, Undo, double presses and playing in
   two tabs.
 
@@ -155,6 +156,8 @@ These are **only tested**:
 
 - Sets are inherited whole. A flavor is their average, give or take a point that depends only on
   which sets they are. A variety has to be tasted before it's sold.
+- Until a variety is tasted, its ring on the chart is dashed, sits at the guess, and is called a
+  guess. If the plant is marked Recipe, the chart adds that its fruit will be in the diamond.
 - There's one cross a month. Its three seedlings wait in a tray until the next cross, which replaces
   them without asking.
 - Blights arrive in months 10 and 19, and stay. One wild set resists each, and which one varies from

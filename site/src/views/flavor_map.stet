@@ -11,7 +11,7 @@ const ring_radius = 7.5
 fn across(sweetness: Int) -> Int { 34 + sweetness * step }
 fn down(starch: Int) -> Int { 290 - starch * step }
 
-pub view FlavorMap(flavors: [Flavor], caption: Str) {
+pub view FlavorMap(flavors: [Flavor], caption: Str, is_guess: Bool = false) {
   order = session.open_order
 
   <figure class="flavor-map">
@@ -31,6 +31,7 @@ pub view FlavorMap(flavors: [Flavor], caption: Str) {
       for i, flavor in flavors key i {
         <circle
           class="mark"
+          class.guess={is_guess}
           cx={across(flavor.sweetness)}
           cy={down(flavor.starch)}
           r={ring_radius}

@@ -2,6 +2,7 @@
 import icons { Icon }
 
 import ../rules/genetics { is_fertile }
+import ../rules/marks { mark_for }
 import ../rules/moves { BedId, Move }
 import ../rules/notebook { Variety }
 import ../rules/plant { Plant }
@@ -46,8 +47,19 @@ pub view PlantCard(bed: BedId, plant: Plant) {
   <Offers bed={bed}/>
   <FlavorMap
     flavors={[variety.known_flavor()]}
-    caption="The ring is this fruit. Those nearest to it pay most."
+    caption="{about_the_ring(variety)} Those nearest to it pay most."
+    is_guess={not variety.is_tasted}
   />
+}
+
+fn about_the_ring(variety: Variety) -> Text {
+  if variety.is_tasted { return "The ring is this fruit." }
+  guess = "The ring is only a guess, until you taste it."
+  if session.open_order is some(order) and mark_for(variety.genome, order.recipe) == :recipe {
+    return "{guess} It has the recipe, so its fruit will be in the diamond."
+  }
+
+  guess
 }
 
 pub fn origin_of(variety: Variety) -> Text {
