@@ -1,6 +1,6 @@
-import test_tabs { css, wait }
+import test_tabs { BrowserTab, css, wait }
 
-import ../helpers { first_harvest, open_after, open_game, select_bed }
+import ../helpers { first_harvest, open_after, open_game, saved_game, select_bed }
 import ../rules/gardener { play_until }
 import ../rules/moves { Move }
 import ../rules/wedding { wedding_game }
@@ -91,4 +91,46 @@ test "she still names a free parent in the tray in months 22 to 25" {
   }
 
   expect tab.has_text(css(".advice"), "It's too late to breed a new crop.")
+}
+
+const blight_has_come = "Blight has come. Cross your seedy plants for three sets with every shield."
+
+test "she speaks of your seedless plants only if you have one" {
+  (bred, words) = each<(List<Move>, Text)>(
+    ([], blight_has_come),
+    ([:cross(0, 3)], blight_has_come),
+    (
+      [:cross(0, 3), :plant_seedling(4, 4)],
+      "Your seedless plants can't breed their way out. Go back to the seedy ones, and cross for three sets with every shield.",
+    ),
+  )
+
+  tab = open_after(bred + List.filled(9, Move.end_month) + [:taste(0), :sell(0, :farid)])
+  expect tab.texts(css(".advice")) == [words]
+}
+
+// Sunday Parrot, which waits in the tray until this month, is the only plant with Moss.
+fn plant_the_parent_in(month: Int) -> BrowserTab {
+  bred: List<Move> = [:taste(0), :sell(0, :farid), :water(2), :cross(0, 2), :dig_up(2)]
+  open_after(bred + List.filled(month - 1, Move.end_month) + [:plant_seedling(5, 2)])
+}
+
+test "she doesn't count on a parent that's planted in month 26" {
+  tab = plant_the_parent_in(26)
+  for _ in 26..=27 {
+    expect tab.has_text(css(".advice"), "It's too late to breed a new crop.")
+    tab.click("Water bed 3")
+    tab.press("n")
+  }
+}
+
+test "she counts on one that's planted in month 25, and it can be crossed in month 27" {
+  tab = plant_the_parent_in(25)
+  for month in 25..=27 {
+    expect tab.texts(css(".advice")) == [blight_has_come]
+    tab.click("Water bed 3")
+    if month < 27 { tab.press("n") }
+  }
+
+  expect saved_game(tab).month == 27 and saved_game(tab).refusal(:cross(2, 1)) is none
 }
