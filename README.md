@@ -109,8 +109,13 @@ These are **proved** for every game and every move. Most of the claims are in
 - **The last month** (closing.stet, and app.stet). No button or key ends month 30 without your yes
   while a ripe bunch, tasted or not, could still be sold or delivered.
 - **Leela's advice** (advising.stet). She suggests breeding or planting only while there are enough
-  months left for it to bear fruit. That goes by the calendar alone, so a parent may still be too
-  young or dry. She never says before month 26 that it's too late to breed.
+  months left for it to bear fruit. She never says before month 26 that it's too late to breed.
+  - She tells you to cross only if your beds have a parent with two sets, one with four, and one with
+    each shield that's needed, and each could be old enough by month 27. A parent may still be dry,
+    and one cross may not bring every shield together. While you have those parents and a cross is
+    left by month 27, she doesn't say that it's too late.
+  - She says that your seedless plants can't breed their way out only if one is in a bed, and "Blight
+    has come" only if none is.
   - She sends you to the forager only up to month 21, and only for a kind of parent that's in no bed
     and not in the tray. That you need that kind is only tested. She says that the fee is unlikely
     to pay only in months 22 to 25, and only if you lack a parent that you need.

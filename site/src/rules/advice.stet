@@ -7,7 +7,7 @@ import ./market { best_price }
 import ./moves { BedId, every_bed }
 import ./notebook { VarietyId }
 import ./plant { Stage }
-import ./promises/advising { is_sound }
+import ./promises/advising { has_a_seedless_plant, has_one_in_time, is_sound }
 
 const last_month_to_sow = last_month - Stage.seedling.months_to_fruit
 
@@ -26,6 +26,7 @@ pub type Advice =
   | plant_seedling
   | plant_parent(VarietyId)
   | breed_resistance
+  | cross_for_shields
   | recover(ChromosomeSet)
   | skip_the_forager
   | beware(Blight)
@@ -74,16 +75,15 @@ fn toward_a_crop(game: Game) -> Advice {
 
   if game.tray.any(id => is_good_crop(game, game.variety(id).genome)) { return :plant_seedling }
 
-  parents = growing_parents(game)
   for blight in blights_in(game.month) {
     shield = game.valley().shield(blight)
-    if not parents.any(parent => parent.has(shield)) {
+    if not has_parent_with_shield(game, shield) {
       return instead_of_buying(game, parent => parent.has(shield)) else :recover(shield)
     }
   }
 
   for sets in [2, 4] {
-    if not parents.any(parent => parent.size == sets) {
+    if not has_parent_with_sets(game, sets) {
       return instead_of_buying(game, parent => parent.size == sets) else :find_a_parent(sets)
     }
   }
@@ -92,16 +92,41 @@ fn toward_a_crop(game: Game) -> Advice {
     return if game.month < last_month_to_sow { :cross_next_month } else { :wind_down }
   }
 
-  if blights_in(game.month).is_empty() { :cross } else { :breed_resistance }
+  if blights_in(game.month).is_empty() { return :cross }
+  if grows_seedless(game) { :breed_resistance } else { :cross_for_shields }
 }
 
-fn growing_parents(game: Game) -> List<Genome> {
-  claim every bed: BedId {
-    if game.genome_in(bed) is some(genome) and genome.size != 3 { result.has(genome) }
-  }
+fn has_parent_with_shield(game: Game, shield: ChromosomeSet) -> Bool {
+  claim result == has_one_in_time(game, :recover(shield))
 
   prove every bed: BedId { every_bed[bed] == bed }
-  every_bed.filter_map(bed => game.genome_in(bed)).filter(genome => is_fertile(genome))
+  every_bed.any(bed => parent_in(game, bed) is some(parent) and parent.has(shield))
+}
+
+fn has_parent_with_sets(game: Game, sets: Int) -> Bool {
+  claim if sets != 3 { result == has_one_in_time(game, :find_a_parent(sets)) }
+
+  prove every bed: BedId { every_bed[bed] == bed }
+  every_bed.any(bed => parent_in(game, bed)?.size == sets)
+}
+
+// She counts on a parent only if it could be old enough for the last cross that can bear fruit.
+fn parent_in(game: Game, bed: BedId) -> Genome? {
+  plant = try game.plant_in(bed)
+  genome = game.variety(plant.variety).genome
+  is_in_time = game.month + months_until_grown(plant.stage) <= last_month_to_sow
+  if is_fertile(genome) and is_in_time { genome } else { none }
+}
+
+fn months_until_grown(stage: Stage) -> Int {
+  if stage.is_grown { 0 } else { stage.months_to_fruit - Stage.flowering.months_to_fruit }
+}
+
+fn grows_seedless(game: Game) -> Bool {
+  claim result == has_a_seedless_plant(game)
+
+  prove every bed: BedId { every_bed[bed] == bed }
+  every_bed.any(bed => game.genome_in(bed) is some(genome) and not is_fertile(genome))
 }
 
 // Returns none if the forager is the best way to get the parent that's missing.
@@ -113,6 +138,7 @@ fn instead_of_buying(game: Game, would_do: fn(Genome) -> Bool) -> Advice? {
   claim match result {
     none => has_none and game.month <= 21
     some(:skip_the_forager) => has_none and 22 <= game.month <= 25
+    some(:wind_down) => game.month >= 26
     some(advice) => is_sound(game, advice)
   }
 

@@ -20,12 +20,20 @@ test "she doesn't suggest a cross that can't be made" {
 }
 
 test "she gives up on breeding once a seedling couldn't fruit in time" {
-  expect advise(play_until(0, :never_crosses, 27)) == :breed_resistance
+  expect advise(play_until(0, :never_crosses, 27)) == :cross_for_shields
   expect advise(play_until(0, each(:never_crosses, :plants_only_clones), 28)) == :wind_down
 
   var game = play_until(0, :never_crosses, 27)
   game.play(:cross(0, 1))
   expect advise(game) == :wind_down
+}
+
+test "a side shoot is a parent in time if it's planted by month 26" {
+  // The shoot is left as the only plant with Moss.
+  (month, advice) = each<(Int, Advice)>((26, :cross_for_shields), (27, :wind_down))
+  copied: List<Move> = [:plant_shoot(2, 4), :dig_up(2)]
+  watered: List<Move> = if month == 26 { [:water(2)] } else { [] }
+  expect advice_after(List.filled(month - 1, Move.end_month) + watered + copied) == advice
 }
 
 // An ancestor bought in month 26 has time for three seedlings, with one bunch each: 180 coins.

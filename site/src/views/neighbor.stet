@@ -37,6 +37,8 @@ fn in_words(advice: Advice) -> Text {
     :plant_seedling => "There's a seedless one in your seed tray that's worth a bed, even if you have to dig something up."
     :plant_parent(id) => "{session.game.variety(id).name}, in your seed tray, is the parent that you're missing. Plant it before your next cross."
     :breed_resistance => "Your seedless plants can't breed their way out. Go back to the seedy ones, and cross for three sets with every shield."
+    :cross_for_shields =>
+      "Blight has come. Cross your seedy plants for three sets with every shield."
     :recover(set) => "None of your fertile plants has the {set.label} set. Pick an empty bed: the forager sells {ancestor_with(set).name} for {forager_fee}."
     :skip_the_forager => "The forager's fee is unlikely to pay this late. Sell what you have."
     :beware(blight) =>

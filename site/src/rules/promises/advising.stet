@@ -13,6 +13,7 @@ pub spec fn is_sound(game: Game, advice: Advice) -> Bool {
     :sell_first(has_seeds) => any bed: BedId { is_for_sale(game, bed, has_seeds) }
     :cross | :cross_next_month => has_every_parent_in_time(game)
     :breed_resistance => has_every_parent_in_time(game) and has_a_seedless_plant(game)
+    :cross_for_shields => has_every_parent_in_time(game) and not has_a_seedless_plant(game)
     :plant_seedling => any id in game.tray { is_a_crop(game, game.variety(id).genome) }
     :plant_parent(id) => game.tray.has(id) and game.variety(id).genome.size != 3
     :recover(_) | :find_a_parent(_) => game.month <= 21
@@ -33,7 +34,7 @@ pub spec fn is_sound(game: Game, advice: Advice) -> Bool {
 spec fn months_to_a_harvest(advice: Advice) -> Int {
   match advice {
     :spread(_) => 2
-    :plant_seedling | :cross | :breed_resistance => 3
+    :plant_seedling | :cross | :breed_resistance | :cross_for_shields => 3
     :cross_next_month | :recover(_) | :find_a_parent(_) => 4
     :plant_parent(_) => 5
     :skip_the_forager | :wind_down | :farewell => 0
@@ -56,7 +57,7 @@ spec fn is_a_crop(game: Game, sets: Genome) -> Bool {
 // This counts the first bunch of each, at the top price.
 spec fn could_repay_the_forager(month: Int) -> Bool { (27 - month) * 3 * 60 > 250 }
 
-spec fn has_a_seedless_plant(game: Game) -> Bool {
+pub spec fn has_a_seedless_plant(game: Game) -> Bool {
   any bed: BedId { game.genome_in(bed)?.size == 3 }
 }
 
@@ -71,7 +72,7 @@ spec fn has_every_parent_in_time(game: Game) -> Bool {
 }
 
 // Whether a plant that would do could be old enough to cross by month 27, if it's kept watered.
-spec fn has_one_in_time(game: Game, advice: Advice) -> Bool {
+pub spec fn has_one_in_time(game: Game, advice: Advice) -> Bool {
   any bed: BedId {
     game.plant_in(bed) is some(plant)
       and would_do(game.variety(plant.variety).genome, advice)
