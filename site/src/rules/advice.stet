@@ -99,14 +99,12 @@ fn toward_a_crop(game: Game) -> Advice {
 fn has_parent_with_shield(game: Game, shield: ChromosomeSet) -> Bool {
   claim result == has_one_in_time(game, :recover(shield))
 
-  prove every bed: BedId { every_bed[bed] == bed }
   every_bed.any(bed => parent_in(game, bed) is some(parent) and parent.has(shield))
 }
 
 fn has_parent_with_sets(game: Game, sets: Int) -> Bool {
   claim if sets != 3 { result == has_one_in_time(game, :find_a_parent(sets)) }
 
-  prove every bed: BedId { every_bed[bed] == bed }
   every_bed.any(bed => parent_in(game, bed)?.size == sets)
 }
 
@@ -125,7 +123,6 @@ fn months_until_grown(stage: Stage) -> Int {
 fn grows_seedless(game: Game) -> Bool {
   claim result == has_a_seedless_plant(game)
 
-  prove every bed: BedId { every_bed[bed] == bed }
   every_bed.any(bed => game.genome_in(bed) is some(genome) and not is_fertile(genome))
 }
 
