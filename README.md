@@ -110,12 +110,12 @@ These are **proved** for every game and every move. Most of the claims are in
   while a ripe bunch, tasted or not, could still be sold or delivered.
 - **Leela's advice** (advising.stet). She suggests breeding or planting only while there are enough
   months left for it to bear fruit. She never says before month 26 that it's too late to breed.
-  - She tells you to cross only if your beds have a parent with two sets, one with four, and one with
-    each shield that's needed, and each could be old enough by month 27. A parent may still be dry,
-    and one cross may not bring every shield together. While you have those parents and a cross is
-    left by month 27, she doesn't say that it's too late.
-  - She says that your seedless plants can't breed their way out only if one is in a bed, and "Blight
-    has come" only if none is.
+  - She tells you to cross only if your beds have a parent with two sets, a parent with four, and
+    each shield that's needed in some parent. Each of those could be old enough by month 27, though
+    it may be dry, and one cross may not bring every shield together. While you have those parents
+    and a cross is left by month 27, she doesn't say that it's too late.
+  - She says that your seedless plants can't breed their way out only if one is in a bed. She says
+    "Blight has come" in its place only if none is.
   - She sends you to the forager only up to month 21, and only for a kind of parent that's in no bed
     and not in the tray. That you need that kind is only tested. She says that the fee is unlikely
     to pay only in months 22 to 25, and only if you lack a parent that you need.
@@ -153,9 +153,9 @@ These are **only tested**:
 - That a game reads back as it was saved, that older saves still load, and that the same seed and
   moves give what they did before there were feasts, but for tips.
 - What the page shows and does, and that it doesn't panic. That includes drawing the right beads,
-  offer, mark, ring or forecast, hiding an order until it opens, which advice Leela picks, the wording of
-  advice, questions and refusals, keeping a name, the ending, Undo, double presses and playing in
-  two tabs.
+  offer, mark, ring or forecast, hiding an order until it opens, which advice Leela picks, the
+  wording of advice, questions and refusals, keeping a name, the ending, Undo, double presses and
+  playing in two tabs.
 
 ## Where the brief was silent
 
@@ -178,8 +178,8 @@ These are **only tested**:
   press of a key counts.
 - Whichever button opens a dialog, a second click or tap within 40 pixels of that spot, less than
   half a second later, does nothing. So one press, single or double, never both opens a dialog and
-  answers or closes it. Keys, later clicks, clicks further away and quick clicks in the garden all
-  count.
+  answers or closes it. Keys and later clicks count, and so do quick clicks on different buttons in
+  the garden.
 - Ending month 30 asks first just when a bunch is ripe, tasted or not, and a customer is waiting or
   the wedding would take it. It says how many could still be sold, if any, which is the fewer of the
   bunches and the customers, and whether the wedding would take one. A yes sells nothing.
@@ -201,7 +201,8 @@ These are **only tested**:
 | rules/ | The whole game as plain values and functions, with its claims. Start at game.stet |
 | rules/promises/ | The proved rules, none of whose code runs |
 | session.stet, keys.stet | The saved game, the selection, the open dialog, Undo and the shortcuts |
-| double_press.stet | What counts as one press of the month's button, or of one that opens a dialog |
+| double_press.stet | What counts as one press, on the month's button or one that opens a dialog |
+| dialogs.tests | A double press on every button that opens a dialog. Add any new one there |
 | views/ | The parts of the page, each with its styles and its tests |
 | art/ | The SVG drawings |
 
