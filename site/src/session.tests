@@ -177,6 +177,17 @@ test "after a move in a tab that had missed others, Undo takes back just that mo
   expect saved_game(tab) == newest and tab.is_disabled("Undo")
 }
 
+test "Start over in a tab that has missed a month changes nothing, and works the second time" {
+  tab = open_after([])
+  newest = miss(tab, [:end_month])
+  for target in ["New game", "Start over"] { tab.click(target) }
+  expect saved_game(tab) == newest and tab.is_visible(stale_notice)
+  expect tab.texts(css(".date")) == ["February, month 2 of 30"]
+  for target in ["New game", "Start over"] { tab.click(target) }
+  expect saved_game(tab).seed != newest.seed
+  expect tab.texts(css(".date")) == ["January, month 1 of 30"]
+}
+
 test "Play again doesn't erase a game that another tab has begun, unheard" {
   tab = open_after(List.filled(30, Move.end_month))
   tab.press("n")

@@ -87,6 +87,18 @@ test "digging up the last of a seedless variety warns that it ends there" {
   expect tab.is_visible("It has no seeds, so this variety ends here.")
 }
 
+test "digging up the last of a fertile seedling warns that it can't breed, and can be undone" {
+  tab = open_after([:water(2), :cross(0, 2), :plant_seedling(5, 4)])
+  select_bed(tab, 5)
+  tab.click("Dig up")
+  expect tab.texts(css("dialog h2, dialog p"))
+    == ["Dig up your last Sunday Parrot?", "You won't be able to breed from it again."]
+  tab.click("Dig it up")
+  expect tab.texts(css("#bed-5 b")) == ["Empty bed"]
+  tab.click("Undo")
+  expect tab.texts(css("#bed-5 b")) == ["Sunday Parrot"]
+}
+
 test "digging up the last of an ancestor warns of its resistance" {
   tab = open_after([])
   tab.click("Dig up")

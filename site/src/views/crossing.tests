@@ -42,6 +42,15 @@ test "there's no second cross in a month" {
   expect tab.is_disabled("Pollinate") and tab.is_visible("You've made this month's cross.")
 }
 
+test "the garden's only plant has nothing to be crossed with" {
+  tab = open_after([:dig_up(1), :dig_up(2), :dig_up(3)])
+  tab.click("Cross")
+  expect tab.is_visible(
+    "A cross takes two plants, and this is your only one. Its own side shoot would do."
+  )
+  expect tab.texts(css("dialog button")) == ["Not now"]
+}
+
 test "a seedless plant can't be either parent" {
   tab = open_after(first_harvest)
   tab.click("Cross")

@@ -197,6 +197,20 @@ fn ending_of(take game: Game) -> BrowserTab {
   tab
 }
 
+test "the headline grows with 500 coins to spare, and again with 1,000" with test_tabs {
+  (coins, heading, saved_and_spare) = each(
+    (1999, "The land is yours", "1,999 of the 1,500 coins, with 499"),
+    (2000, "The land is yours, and the bus stops here now", "2,000 of the 1,500 coins, with 500"),
+    (2499, "The land is yours, and the bus stops here now", "2,499 of the 1,500 coins, with 999"),
+    (2500, "The land is yours, and your chips are famous", "2,500 of the 1,500 coins, with 1,000"),
+  )
+
+  game = play_until(1, :expects_both_blights, 30)
+  saved = json.encode(game).replace("\"coins\":{game.coins},", "\"coins\":{coins},")
+  tab = ending_of(json.decode<Game>(saved))
+  expect tab.texts(css(".verdict > *")) == [heading, "You saved {saved_and_spare} to spare."]
+}
+
 test "the ending shows each feast as filled or missed, and a best seller that was delivered"
     with test_tabs {
   var game = wedding_game(29)

@@ -28,6 +28,31 @@ test "doing just what Leela says leads to a seedless banana" {
   expect tab.has_text(css(".note"), "Not one seed!")
 }
 
+test "she has words for a poor cross, a missing parent, a rumor and the end" {
+  crop: List<Move> = [:cross(0, 3), :plant_seedling(4, 4)]
+  (moves, months, words) = each<(List<Move>, Int, Text)>(
+    ([:cross(1, 3)], 0, "That wasn't the seedling you need. You can cross again next month."),
+    (
+      [:dig_up(1), :dig_up(3)],
+      0,
+      "A seedless banana needs a parent with 4 sets. Pick an empty bed to see what you can get.",
+    ),
+    (
+      crop,
+      6,
+      "They have Yellow Spot in the next valley. I wouldn't dig up any wild plants just now.",
+    ),
+    (
+      crop,
+      30,
+      "That's the last of the chips. In another valley, other sets may hold the resistance.",
+    ),
+  )
+
+  tab = open_after([Move.taste(0), :sell(0, :farid)] + moves + List.filled(months, Move.end_month))
+  expect tab.texts(css(".advice")) == [words]
+}
+
 test "she names the seedling that can stand in for a lost ancestor" {
   bred: List<Move> = [:taste(0), :sell(0, :farid), :water(2), :cross(2, 0), :dig_up(2)]
   tab = open_after(bred + List.filled(9, Move.end_month))

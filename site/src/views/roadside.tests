@@ -66,6 +66,25 @@ fn offer_from(tab: BrowserTab, customer: Customer, bed: Int) -> Text {
   lines[(lines.find("Sell to {customer.label}") else panic("they're waiting")) + 1]
 }
 
+test "a customer who gives a seedy bunch one star has hurt a tooth" {
+  tab = open_after([:taste(0)])
+  tab.click(css("#buyer-farid .sell"))
+  expect bubble(tab, :farid) == ["Ow, my tooth!", "★☆☆☆☆ +6"] and coins(tab) == "6"
+}
+
+test "what a customer says of a seedless bunch goes by its stars" {
+  tab = open_game(two_new_bananas(father: 1))
+  select_bed(tab, 6)
+  tab.click(css(".offers b", text: "Sell to Ravi"))
+  expect bubble(tab, :ravi) == ["Lovely. Very nearly it.", "★★★★☆ +42"] and coins(tab) == "42"
+  tab.click("Undo")
+  tab.click(css(".offers b", text: "Sell to Farid"))
+  expect bubble(tab, :farid) == ["Not bad at all.", "★★★☆☆ +24"] and coins(tab) == "24"
+  select_bed(tab, 5)
+  tab.click(css(".offers b", text: "Sell to Mina"))
+  expect bubble(tab, :mina) == ["Not to my taste.", "★☆☆☆☆ +6"] and coins(tab) == "30"
+}
+
 const with_tip = "★★★★★ 60 coins + 20 tip"
 const without_tip = "★★★★★ 60 coins"
 

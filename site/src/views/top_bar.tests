@@ -99,3 +99,24 @@ test "a double click on the last yes leaves the ending open" {
   tab.double_click("End the game")
   expect tab.is_visible("The land goes to someone else")
 }
+
+test "a second click is part of the press even at the far end of the month's button" {
+  set_time_limit(2m)
+  is_over = each(false, true)
+  tab = open_after(List.filled(if is_over { 30 } else { 0 }, Move.end_month))
+  tab.resize(1280, 650)
+  button = tab.bounding_box(if is_over { "See the result" } else { "Next month" })
+  (x, y) = (button.x + 5.0, button.y + button.height / 2.0)
+  expect button.width > 105.0
+  press_at(tab, :mouse, x, y)
+  wait(200ms)
+  press_at(tab, :mouse, x + 100.0, y)
+  if is_over {
+    expect tab.is_visible("The land goes to someone else")
+    wait(1s)
+    press_at(tab, :mouse, x + 100.0, y)
+    expect tab.count(css("dialog")) == 0
+  } else {
+    expect date(tab) == "February, month 2 of 30"
+  }
+}

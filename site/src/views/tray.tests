@@ -24,6 +24,18 @@ test "the tray shows each parent's half, and its seedlings fill the empty beds" 
   expect tab.is_visible("Seed tray (1)")
 }
 
+test "the tray says when no bed is empty, and Undo gives it back the last seedling planted" {
+  no_room = "There's no empty bed. To plant more, dig something up or clear a bed."
+  tab = open_after([])
+  for target in ["Cross", "Pollinate", "Plant Silk Tusk"] { tab.click(target) }
+  expect not tab.is_visible(no_room)
+  tab.click("Plant Sunday Parrot")
+  expect tab.is_visible(no_room) and tab.is_disabled("Plant Temple Lantern")
+  for target in ["Back to the garden", "Undo"] { tab.click(target) }
+  expect tab.texts(css("#bed-5 b, #bed-6 b")) == ["Silk Tusk", "Empty bed"]
+  expect tab.is_visible("Seed tray (2)")
+}
+
 test "a cross can't be undone, and its seedlings wait through a reload and a month" {
   tab = open_after([])
   tab.click("Cross")
