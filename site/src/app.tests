@@ -1,9 +1,9 @@
 import test_tabs { BrowserTab, css, wait }
 
-import ./helpers { first_harvest, open_after, open_game, select_bed }
-import ./rules/gardener { play_until }
 import ./rules/moves { Move }
-import ./rules/wedding { wedding_game }
+import ./testing/games { first_harvest, wedding_game }
+import ./testing/gardener { play_until }
+import ./testing/page { open_after, open_game, select_bed }
 
 with test_tabs
 

@@ -1,9 +1,8 @@
 import test_tabs { BoundingBox, BrowserTab, css, wait }
 
-import ./helpers { Pointer, open_game, press_at, saved_game }
 import ./rules/game { Game }
-import ./rules/tips { two_untasted_bananas }
-import ./rules/wedding { wedding_game }
+import ./testing/games { two_untasted_bananas, wedding_game }
+import ./testing/page { Pointer, open_game, press_at, saved_game }
 
 with test_tabs
 

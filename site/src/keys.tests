@@ -1,6 +1,6 @@
 import test_tabs { css }
 
-import ./helpers { open_after }
+import ./testing/page { open_after }
 
 test "the keys work in the garden, but not behind a dialog" with test_tabs {
   tab = open_after([])

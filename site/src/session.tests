@@ -1,9 +1,9 @@
 import json
 import test_tabs { BrowserTab, css, open_tab }
 
-import ./helpers { open_after, saved_game, select_bed }
 import ./rules/game { Game }
 import ./rules/moves { Move }
+import ./testing/page { open_after, saved_game, select_bed }
 
 with test_tabs
 

@@ -1,7 +1,7 @@
-import ./gardener { play_until }
+import ../testing/games { tend_until }
+import ../testing/gardener { play_until }
 import ./market { best_offer }
 import ./moves { Move }
-import ./tips { tend_until }
 
 test "Leela warns of a blight, and then points to the parents or the forager" {
   expect advise(play_until(0, :expects_both_blights, 7)) == :beware(:yellow)

@@ -1,25 +1,9 @@
 import json
 
+import ../testing/games { birthday_game, wedding_game }
+import ../testing/old_saves { before_feasts }
 import ./feasts { Feast }
 import ./game { Game }
-import ./moves { Move }
-import ./saving { before_feasts }
-import ./wedding { wedding_game }
-
-// With seed 8, Ravi gives five stars to Royal Moon, though it isn't his birthday's recipe. It's
-// ripe and tasted in beds 4 and 5 from month 6 on.
-pub fn birthday_game(month: Int) -> Game {
-  var game = Game(8)
-  for move in [
-    Move.cross(0, 1), :plant_seedling(4, 4), :water(4), :end_month, :end_month, :end_month,
-    :taste(4), :plant_shoot(4, 5), :end_month, :water(5), :end_month,
-  ] {
-    game.play(move)
-  }
-
-  while game.month < month { game.play(:end_month) }
-  game
-}
 
 test "nothing can be delivered in month 1" {
   var game = Game(each(0, 1, 243))

@@ -9,15 +9,6 @@ fn Game.earn(edit self, coins: Size) {
   @coins += coins
 }
 
-// The same game, as a release without tips would have saved it. They mustn't have been spent.
-pub fn without_tips(game: Game) -> Game {
-  Game {
-    ..game,
-    coins: game.coins - tips_in(game.sales),
-    sales: game.sales.map(sale => Sale { ..sale, tip: 0 }),
-  }
-}
-
 fn Game.damages(self) -> List<Int> {
   List.filled_by(bed_count, bed => @plant_in(bed)).filter_map(plant => plant?.damage)
 }

@@ -1,6 +1,6 @@
+import ../testing/games { tend_until, two_new_bananas }
+import ../testing/gardener { Foresight, play_for_feasts, play_until }
 import ./accounts { takings_in }
-import ./gardener { Foresight, play_for_feasts, play_until }
-import ./tips { tend_until, two_new_bananas }
 
 test "a customer's best offer is for the bunch that they like most, and is what they pay" {
   var game = Game(0)

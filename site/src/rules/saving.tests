@@ -1,14 +1,9 @@
 // A saved game is tested against the claims on Game and Notebook as it's read.
 import json
 
-import ./game { Game, without_tips }
-import ./gardener { Foresight, play_until }
-
-// It's April. Big Mike, variety 4, is in two beds, and its siblings 5 and 6 are in the tray.
-const first_release: Str = embed "samples/first_release.json"
-
-// The last release without feasts saved this in month 14, with 502 coins.
-pub const before_feasts: Str = embed "samples/before_feasts.json"
+import ../testing/gardener { Foresight, play_until }
+import ../testing/old_saves { before_feasts, first_release, without_tips }
+import ./game { Game }
 
 fn loads_with(written: Str, edited: Str) -> Bool {
   expect first_release.contains(written)

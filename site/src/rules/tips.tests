@@ -1,45 +1,13 @@
-// One game of seed 0, with Silk Tusk in bed 4 and Sunday Parrot in bed 5. Beds are numbered from 0.
+// Unless a test gives a seed, Silk Tusk is in bed 4 and Sunday Parrot in bed 5, counting from 0.
 import json
 
+import ../testing/games { tend_until, two_new_bananas }
+import ../testing/old_saves { before_tips, without_tips }
 import ./accounts { earned_by, takings_in }
 import ./customers { Customer }
 import ./fruit { Flavor }
-import ./game { Game, without_tips }
+import ./game { Game }
 import ./moves { BedId, Move }
-import ./notebook { VarietyId }
-
-// The last release without tips saved this in month 4, just after Mina had bought Silk Tusk.
-pub const before_tips: Str = embed "samples/before_tips.json"
-
-// When tips went by variety, this was saved with seed 26 in month 7. Mina had just bought Sunday
-// Sickle, and had tipped for it as she had for its twin.
-pub const two_tips_for_one_fruit: Str = embed "samples/two_tips_for_one_fruit.json"
-
-// It's month 4, and both are ripe.
-pub fn two_untasted_bananas(seed: u32 = 0, father: BedId = 3, first: VarietyId = 4) -> Game {
-  var game = Game(seed)
-  game.play(:cross(0, father))
-  for i in 0..2 { game.play(:plant_seedling(first + i, 4 + i)) }
-  tend_until(edit game, 4)
-  game
-}
-
-// The same, once both have been tasted.
-pub fn two_new_bananas(seed: u32 = 0, father: BedId = 3, first: VarietyId = 4) -> Game {
-  var game = two_untasted_bananas(seed: seed, father: father, first: first)
-  for bed in [4, 5] { game.play(:taste(bed)) }
-  game
-}
-
-pub fn tend_until(edit game: Game, month: Int) {
-  while game.month < month {
-    for bed in [4, 5] {
-      if game.refusal(:water(bed)) is none { game.play(:water(bed)) }
-    }
-
-    game.play(:end_month)
-  }
-}
 
 fn sell(edit game: Game, bed: BedId, customer: Customer) -> Int {
   before = game.coins

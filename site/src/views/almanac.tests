@@ -1,8 +1,8 @@
 import test_tabs { css }
 
-import ../helpers { open_after, open_game }
-import ../rules/gardener { play_until }
-import ../rules/wedding { wedding_game }
+import ../testing/games { wedding_game }
+import ../testing/gardener { play_until }
+import ../testing/page { open_after, open_game }
 
 with test_tabs
 

@@ -1,9 +1,10 @@
 import test_tabs { BrowserTab, css }
 
-import ../helpers { beads_in, first_harvest, open_after, open_game, select_bed }
 import ../rules/game { Game }
-import ../rules/gardener { play_until }
 import ../rules/moves { Move }
+import ../testing/games { first_harvest }
+import ../testing/gardener { play_until }
+import ../testing/page { beads_in, open_after, open_game, select_bed }
 
 with test_tabs
 

@@ -1,8 +1,7 @@
 import test_tabs { css, wait }
 
-import ../helpers { open_game, select_bed }
-import ../rules/deliveries { birthday_game }
-import ../rules/wedding { wedding_game }
+import ../testing/games { birthday_game, wedding_game }
+import ../testing/page { open_game, select_bed }
 
 with test_tabs
 

@@ -1,7 +1,8 @@
 import test_tabs { css }
 
-import ../helpers { beads_in, first_harvest, open_after, select_bed }
 import ../rules/moves { Move }
+import ../testing/games { first_harvest }
+import ../testing/page { beads_in, open_after, select_bed }
 
 with test_tabs
 

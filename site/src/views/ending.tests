@@ -1,13 +1,12 @@
 import json
 import test_tabs { BrowserTab, css, open_tab, wait }
 
-import ../helpers { open_after, open_game, saved_game }
-import ../rules/deliveries { birthday_game }
-import ../rules/game { Game, without_tips }
-import ../rules/gardener { play_for_feasts, play_until }
+import ../rules/game { Game }
 import ../rules/moves { Move }
-import ../rules/saving { before_feasts }
-import ../rules/wedding { wedding_game }
+import ../testing/games { birthday_game, wedding_game }
+import ../testing/gardener { play_for_feasts, play_until }
+import ../testing/old_saves { before_feasts, with_coins, without_tips }
+import ../testing/page { open_after, open_game, saved_game }
 
 test "exactly the land's price is enough" {
   expect headline(0) == "The land is yours"
@@ -46,9 +45,7 @@ test "a good game buys the land, and another can begin" with test_tabs {
 
 test "the crowd cheers for 1,500 coins, and not for 1,499" with test_tabs {
   (coins, verdict, crowds) = each((1500, "with 0 to spare.", 1), (1499, "and fell 1 short.", 0))
-  game = play_until(1, :expects_both_blights, 30)
-  saved = json.encode(game).replace("\"coins\":{game.coins},", "\"coins\":{coins},")
-  tab = open_game(json.decode<Game>(saved))
+  tab = open_game(with_coins(play_until(1, :expects_both_blights, 30), coins))
   tab.click("Count the coins")
   tab.click("End the game")
   expect tab.has_text(css(".verdict"), verdict) and tab.count(css(".cheering")) == crowds
@@ -205,9 +202,7 @@ test "the headline grows with 500 coins to spare, and again with 1,000" with tes
     (2500, "The land is yours, and your chips are famous", "2,500 of the 1,500 coins, with 1,000"),
   )
 
-  game = play_until(1, :expects_both_blights, 30)
-  saved = json.encode(game).replace("\"coins\":{game.coins},", "\"coins\":{coins},")
-  tab = ending_of(json.decode<Game>(saved))
+  tab = ending_of(with_coins(play_until(1, :expects_both_blights, 30), coins))
   expect tab.texts(css(".verdict > *")) == [heading, "You saved {saved_and_spare} to spare."]
 }
 
@@ -239,9 +234,7 @@ test "a Master Breeder needs the land and all three feasts" with test_tabs {
     (0, 1500, "wedding"),
   )
 
-  game = play_for_feasts(seed)
-  saved = json.encode(game).replace("\"coins\":{game.coins},", "\"coins\":{coins},")
-  tab = ending_of(json.decode<Game>(saved))
+  tab = ending_of(with_coins(play_for_feasts(seed), coins))
   expect tab.texts(css(".feasts b")).map(outcome => outcome == "Missed")
     == Feast.all.map(feast => missed == feast.name)
   expect tab.has_text(css("dialog"), "Master Breeder") == (coins == 1500 and missed is none)

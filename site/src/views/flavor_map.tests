@@ -1,9 +1,8 @@
 import test_tabs { BrowserTab, css, wait }
 
-import ../helpers { open_after, open_game, select_bed }
 import ../rules/moves { every_bed }
-import ../rules/tips { two_new_bananas, two_untasted_bananas }
-import ../rules/wedding { wedding_game }
+import ../testing/games { two_new_bananas, two_untasted_bananas, wedding_game }
+import ../testing/page { open_after, open_game, select_bed }
 
 with test_tabs
 

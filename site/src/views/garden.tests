@@ -1,6 +1,6 @@
 import test_tabs { css }
 
-import ../helpers { open_after }
+import ../testing/page { open_after }
 
 with test_tabs
 

@@ -1,11 +1,10 @@
 import json
 import test_tabs { BrowserTab, css, wait }
 
-import ../helpers { beads_in, open_after, open_game, saved_game, select_bed }
-import ../rules/deliveries { birthday_game }
 import ../rules/game { Game }
-import ../rules/saving { before_feasts }
-import ../rules/wedding { wedding_game }
+import ../testing/games { birthday_game, wedding_game }
+import ../testing/old_saves { before_feasts }
+import ../testing/page { beads_in, open_after, open_game, saved_game, select_bed }
 
 with test_tabs
 

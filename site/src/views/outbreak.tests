@@ -1,7 +1,7 @@
 import test_tabs { css, wait }
 
-import ../helpers { open_after, select_bed }
 import ../rules/moves { Move }
+import ../testing/page { open_after, select_bed }
 
 with test_tabs
 

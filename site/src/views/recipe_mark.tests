@@ -1,8 +1,8 @@
 import test_tabs { BrowserTab, css }
 
-import ../helpers { open_game, select_bed }
 import ../rules/game { Game }
-import ../rules/wedding { wedding_game }
+import ../testing/games { wedding_game }
+import ../testing/page { open_game, select_bed }
 
 with test_tabs
 

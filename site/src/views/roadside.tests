@@ -1,10 +1,10 @@
 import json
 import test_tabs { BrowserTab, css }
 
-import ../helpers { first_harvest, open_after, open_game, saved_game, select_bed }
 import ../rules/customers { Customer }
-import ../rules/tips { before_tips, tend_until, two_new_bananas, two_tips_for_one_fruit }
-import ../rules/wedding { wedding_game }
+import ../testing/games { first_harvest, tend_until, two_new_bananas, wedding_game }
+import ../testing/old_saves { before_tips, two_tips_for_one_fruit }
+import ../testing/page { open_after, open_game, saved_game, select_bed }
 
 with test_tabs
 

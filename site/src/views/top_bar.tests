@@ -1,8 +1,8 @@
 import test_tabs { BrowserTab, css, wait }
 
-import ../helpers { Pointer, open_after, open_game, press_at, saved_game }
-import ../rules/gardener { play_until }
 import ../rules/moves { Move }
+import ../testing/gardener { play_until }
+import ../testing/page { Pointer, open_after, open_game, press_at, saved_game }
 
 with test_tabs
 

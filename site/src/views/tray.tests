@@ -1,6 +1,6 @@
 import test_tabs { css }
 
-import ../helpers { open_after, select_bed }
+import ../testing/page { open_after, select_bed }
 
 with test_tabs
 

@@ -1,6 +1,7 @@
 import test_tabs { css, role }
 
-import ../helpers { first_harvest, open_after }
+import ../testing/games { first_harvest }
+import ../testing/page { open_after }
 
 with test_tabs
 

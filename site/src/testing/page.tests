@@ -1,14 +1,10 @@
+// Opening the page on a game, pressing it and reading it back, for every test that needs to.
 import json
 import test_tabs { BrowserTab, css, open_blank_tab }
 
-import ./rules/blight { Blight }
-import ./rules/game { Game }
-import ./rules/moves { Move }
-
-// These end in April, with a seedless child of Honey Finger and Elephant Horn ripe in bed 5.
-pub const first_harvest: List<Move> = [
-  :cross(0, 1), :plant_seedling(4, 4), :water(4), :end_month, :end_month, :end_month,
-]
+import ../rules/blight { Blight }
+import ../rules/game { Game }
+import ../rules/moves { Move }
 
 // Seed 0 is the valley where Moss resists Yellow Spot, and Clay resists Black Streak. Its first
 // customers are Farid, Tomas, Ravi and Devi, and February's are Ravi, Leela, Mina and Tomas.

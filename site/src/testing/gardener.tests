@@ -1,11 +1,11 @@
 // A simple gardener who plays whole games, for tests.
-import ./customers { Customer }
-import ./fruit { fruit_of }
-import ./game { Game, clearing_cost, tips_in }
-import ./genetics { Genome, is_fertile, possible_children }
-import ./market { Offer, best_offer, best_price }
-import ./marks { mark_for }
-import ./moves { BedId, Move, every_bed }
+import ../rules/customers { Customer }
+import ../rules/fruit { fruit_of }
+import ../rules/game { Game, clearing_cost, tips_in }
+import ../rules/genetics { Genome, is_fertile, possible_children }
+import ../rules/market { Offer, best_offer, best_price }
+import ../rules/marks { mark_for }
+import ../rules/moves { BedId, Move, every_bed }
 
 // A gardener keeps the ancestors until there's a healthy seedless plant in this month or later.
 pub table Foresight    | keeps_parents_until: Int {
