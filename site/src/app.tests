@@ -36,7 +36,7 @@ test "every screen that shows a name fits a phone, however long the names are" {
   set_time_limit(2m)
   sale: List<Move> = [:taste(4), :sell(4, :joseph), :dig_up(3)]
   renames = List.filled_by(7, id => Move.rename(id, widest_name))
-  tab = open_after(first_harvest + sale + renames + List.filled(25, Move.end_month))
+  tab = open_after(first_harvest + sale + renames, month: 29)
   tab.resize(360, 780)
   for target in [
     "Cross", "Dig up", "Taste bed 1", "Seed tray (2)", css("#bed-6 .plot"), "Your varieties",
@@ -69,7 +69,7 @@ test "random presses don't break the page while an order can be filled" {
 
 test "a question's heading doesn't run into the line below it" {
   set_time_limit(2m)
-  tab = open_after(List.filled(29, Move.end_month))
+  tab = open_after([], month: 30)
   for target in ["Count the coins", "Dig up", "New game"] {
     tab.click(target)
     expect not tab.bounding_box(css("dialog h2")).overlaps(tab.bounding_box(css("dialog p")))

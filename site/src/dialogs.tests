@@ -1,7 +1,7 @@
 import test_tabs { BoundingBox, BrowserTab, css, wait }
 
 import ./rules/game { Game }
-import ./testing/games { two_untasted_bananas, wedding_game }
+import ./testing/games { game_after, the_end, two_untasted_bananas, wedding_game }
 import ./testing/page { Pointer, open_game, press_at, saved_game }
 
 with test_tabs
@@ -55,27 +55,21 @@ test "quick clicks on the drops of two beds water both" {
   expect tab.texts(css(".barrel")) == ["1 can of water left"]
 }
 
-fn idle_for(months: Int) -> Game {
-  var game = Game(0)
-  for _ in 0..months { game.play(:end_month) }
-  game
-}
-
 // Every button that opens a dialog, each with a game and the presses that lead up to it.
 fn each_opener() -> (Game, List<Text>, Text) {
   each<(Game, List<Text>, Text)>(
     (two_untasted_bananas(), [], "Taste bed 5"),
     (two_untasted_bananas(), [], "Seed tray (1)"),
-    (idle_for(0), [], "Cross"),
-    (idle_for(0), ["Cross"], "Pollinate"),
-    (idle_for(0), [], "Dig up"),
-    (idle_for(0), [], "New game"),
+    (Game(0), [], "Cross"),
+    (Game(0), ["Cross"], "Pollinate"),
+    (Game(0), [], "Dig up"),
+    (Game(0), [], "New game"),
     (wedding_game(29), [], css(".deliver")),
     (wedding_game(29), [css("#bed-6 .plot")], "Deliver to Tomas's wedding"),
-    (idle_for(8), [], "Next month"),
-    (idle_for(29), [], "Count the coins"),
-    (idle_for(29), ["Count the coins"], "End the game"),
-    (idle_for(30), [], "See the result"),
+    (game_after([], month: 9), [], "Next month"),
+    (game_after([], month: 30), [], "Count the coins"),
+    (game_after([], month: 30), ["Count the coins"], "End the game"),
+    (game_after([], month: the_end), [], "See the result"),
   )
 }
 
@@ -113,7 +107,7 @@ test "whichever button opens a dialog, a second press on or near that spot does 
 test "a click outside still closes a dialog half a second later, or at once from elsewhere" {
   set_time_limit(2m)
   (gap, distance) = each((500ms, 0.0), (0ms, 60.0))
-  tab = open_game(idle_for(0))
+  tab = open_game(Game(0))
   button = settled_box(tab, "Taste bed 1")
   (x, y) = (button.x + 5.0, button.y + 5.0)
   for _ in 0..2 { press_at(tab, :mouse, x, y) }
@@ -125,7 +119,7 @@ test "a click outside still closes a dialog half a second later, or at once from
 
 test "a key answers a dialog at once, even just after a press that was dropped" {
   set_time_limit(2m)
-  tab = open_game(idle_for(0))
+  tab = open_game(Game(0))
   button = settled_box(tab, "Taste bed 1")
   for _ in 0..2 { press_at(tab, :mouse, button.x + 5.0, button.y + 5.0) }
   expect tab.count(css("dialog")) == 1

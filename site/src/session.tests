@@ -3,6 +3,7 @@ import test_tabs { BrowserTab, css, open_tab }
 
 import ./rules/game { Game }
 import ./rules/moves { Move }
+import ./testing/games { play_all, skip_to, the_end }
 import ./testing/page { open_after, saved_game, select_bed }
 
 with test_tabs
@@ -140,9 +141,10 @@ test "a yes that comes after another tab's move changes nothing, and the player 
 const stale_notice = "The garden has changed in another tab, so nothing was done."
 
 // Another tab makes these moves, and this one doesn't hear of them.
-fn miss(tab: BrowserTab, moves: [Move]) -> Game {
+fn miss(tab: BrowserTab, moves: [Move], month: Int = 1) -> Game {
   var newest = saved_game(tab)
-  for move in moves { newest.play(move) }
+  play_all(edit newest, moves)
+  skip_to(edit newest, month)
   tab.store(:local, "game", json.encode(newest), is_heard: false)
   newest
 }
@@ -150,7 +152,7 @@ fn miss(tab: BrowserTab, moves: [Move]) -> Game {
 test "Undo in a tab that has missed five months changes nothing, and shows the newest game" {
   tab = open_after([])
   tab.click("Water bed 1")
-  newest = miss(tab, List.filled(5, Move.end_month))
+  newest = miss(tab, [], month: 6)
   if each(true, false) { tab.click("Undo") } else { tab.press("u") }
   expect saved_game(tab) == newest and tab.is_visible(stale_notice)
   expect tab.texts(css(".date")) == ["June, month 6 of 30"] and tab.is_disabled("Undo")
@@ -189,7 +191,7 @@ test "Start over in a tab that has missed a month changes nothing, and works the
 }
 
 test "Play again doesn't erase a game that another tab has begun, unheard" {
-  tab = open_after(List.filled(30, Move.end_month))
+  tab = open_after([], month: the_end)
   tab.press("n")
   tab.store(:local, "game", json.encode(Game(1)), is_heard: false)
   newest = miss(tab, [:end_month])

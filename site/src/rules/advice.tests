@@ -1,7 +1,11 @@
-import ../testing/games { tend_until }
+import ../testing/games { first_sale, game_after, play_all, tend_until }
 import ../testing/gardener { play_until }
 import ./market { best_offer }
 import ./moves { Move }
+
+fn advice_after(moves: [Move], month: Int = 1) -> Advice {
+  advise(game_after(first_sale + moves, month: month))
+}
 
 test "Leela warns of a blight, and then points to the parents or the forager" {
   expect advise(play_until(0, :expects_both_blights, 7)) == :beware(:yellow)
@@ -33,7 +37,9 @@ test "a side shoot is a parent in time if it's planted by month 26" {
   (month, advice) = each<(Int, Advice)>((26, :cross_for_shields), (27, :wind_down))
   copied: List<Move> = [:plant_shoot(2, 4), :dig_up(2)]
   watered: List<Move> = if month == 26 { [:water(2)] } else { [] }
-  expect advice_after(List.filled(month - 1, Move.end_month) + watered + copied) == advice
+  var game = game_after(first_sale, month: month)
+  play_all(edit game, watered + copied)
+  expect advise(game) == advice
 }
 
 // An ancestor bought in month 26 has time for three seedlings, with one bunch each: 180 coins.
@@ -44,26 +50,16 @@ test "she doesn't send you to the forager once the fee is unlikely to be earned 
 }
 
 test "her first lesson is about the bunch with the highest price, whatever the tip" {
-  var game = Game(648)
-  for move in [
-    Move.cross(0, 3), :plant_seedling(4, 4), :end_month, :water(2), :water(0), :cross(0, 2),
+  bred: List<Move> = [
+    :cross(0, 3), :plant_seedling(4, 4), :end_month, :water(2), :water(0), :cross(0, 2),
     :plant_seedling(7, 5),
-  ] {
-    game.play(move)
-  }
+  ]
+  var game = game_after(bred, seed: 648)
 
   // Agnes offers 10 and a tip for the seedless bunch in bed 4, and 12 for the seedy one in bed 5.
   tend_until(edit game, 12)
   for bed in [4, 5] { game.play(:taste(bed)) }
   expect best_offer(game, :agnes)?.bed == 4 and advise(game) == :sell_first(true)
-}
-
-// Each game begins with a sale, which ends her first lesson.
-fn advice_after(moves: [Move]) -> Advice {
-  var game = Game(0)
-  for move in [Move.taste(0), :sell(0, :farid)] { game.play(move) }
-  for move in moves { game.play(move) }
-  advise(game)
 }
 
 test "she notices when there's no parent with four sets" {
@@ -73,7 +69,7 @@ test "she notices when there's no parent with four sets" {
 test "she advises against the fee when every parent with two sets, or with four, is gone" {
   dug = each<List<Move>>([:dig_up(0), :dig_up(2)], [:dig_up(1), :dig_up(3)])
   month = each(22..=25)
-  expect advice_after(dug + List.filled(month - 1, Move.end_month)) == :skip_the_forager
+  expect advice_after(dug, month: month) == :skip_the_forager
 }
 
 test "she asks for water only while there's some in the barrel" {
@@ -93,12 +89,12 @@ test "she suggests side shoots until there are three good plants" {
 test "a resistance that only seedless plants have is as good as lost" {
   // Variety 4 gets Moss from Old Stony, which is then dug up. It has no Clay for Black Streak.
   bred: List<Move> = [:water(2), :cross(2, 3), :plant_seedling(4, 4), :dig_up(2)]
-  expect advice_after(bred + List.filled(9, Move.end_month)) == :spread(4)
-  expect advice_after(bred + List.filled(18, Move.end_month)) == :recover(:moss)
+  expect advice_after(bred, month: 10) == :spread(4)
+  expect advice_after(bred, month: 19) == :recover(:moss)
 }
 
 test "she doesn't send you to the forager for a set that a parent in the tray has" {
   // Old Stony has fertile seedlings with Honey Finger, and is then dug up.
   bred: List<Move> = [:water(2), :cross(2, 0), :dig_up(2)]
-  expect advice_after(bred + List.filled(9, Move.end_month)) == :plant_parent(4)
+  expect advice_after(bred, month: 10) == :plant_parent(4)
 }

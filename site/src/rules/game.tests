@@ -1,8 +1,6 @@
 import json
 
-fn Game.skip_to(edit self, month: Month) {
-  while @month < month { @play(:end_month) }
-}
+import ../testing/games { play_all, skip_to }
 
 fn Game.earn(edit self, coins: Size) {
   @sales += List.filled(coins, Sale { month: @month, customer: :mina, variety: 0, coins: 1 })
@@ -55,17 +53,17 @@ test "the first blight spares only Old Stony and its shoot, and the second spare
   game.play(:water(2))
   game.play(:plant_shoot(2, 4))
   game.play(:plant_shoot(0, 5))
-  game.skip_to(9)
+  skip_to(edit game, 9)
   expect game.damages() == [0, 0, 0, 0, 0, 0]
-  game.skip_to(10)
+  skip_to(edit game, 10)
   expect game.damages() == [1, 1, 0, 1, 0, 1]
-  game.skip_to(19)
+  skip_to(edit game, 19)
   expect game.damages() == [3, 3, 1, 3, 1, 3]
 }
 
 test "nothing can be done after the thirtieth month" {
   var game = Game(0)
-  game.skip_to(30)
+  skip_to(edit game, 30)
   expect not game.is_over
   game.play(:end_month)
   expect game.is_over and game.refusal(:dig_up(0)) == :game_over
@@ -102,7 +100,7 @@ test "a cross takes two watered plants, and there's one a month" {
   game.play(:cross(0, 1))
   expect game.tray.map(id => game.variety(id).genome.size) == [3, 3, 3]
   expect game.refusal(:cross(1, 3)) == :crossed
-  game.skip_to(3)
+  skip_to(edit game, 3)
   expect game.tray == [4, 5, 6]
   game.play(:cross(1, 3))
   expect game.tray == [7, 8, 9]
@@ -115,7 +113,7 @@ test "a seedling is planted once, and if it has three sets it spreads only by sh
   expect game.refusal(:plant_seedling(5, 0)) == :no_room
   game.play(:plant_seedling(5, 4))
   expect game.tray == [4, 6] and game.refusal(:plant_seedling(5, 5)) == :no_such_variety
-  game.skip_to(6)
+  skip_to(edit game, 6)
   expect game.refusal(:cross(4, 0)) == :sterile and game.refusal(:cross(0, 4)) == :sterile
   expect game.refusal(:plant_shoot(4, 5)) is none
 }
@@ -136,9 +134,9 @@ test "the forager doesn't sell an ancestor that's still growing" {
   var game = Game(0)
   game.earn(500)
   expect game.refusal(:buy_ancestor(0, 5)) is not none
-  for move in [Move.plant_shoot(0, 4), :dig_up(0)] { game.play(move) }
+  play_all(edit game, [:plant_shoot(0, 4), :dig_up(0)])
   expect game.refusal(:buy_ancestor(0, 5)) is not none
-  for move in [Move.dig_up(4), :buy_ancestor(0, 5)] { game.play(move) }
+  play_all(edit game, [:dig_up(4), :buy_ancestor(0, 5)])
   expect game.refusal(:buy_ancestor(0, 4)) is not none
 }
 
@@ -158,7 +156,7 @@ test "the customers differ from game to game and from month to month" {
   for seed in 0..4 {
     var game = Game(u32(seed))
     for month in 1..=30 {
-      game.skip_to(month)
+      skip_to(edit game, month)
       queues.add(game.customers())
     }
   }

@@ -1,4 +1,4 @@
-import ../testing/games { tend_until, two_new_bananas }
+import ../testing/games { skip_to, tend_until, the_end, two_new_bananas }
 import ../testing/gardener { Foresight, play_for_feasts, play_until }
 import ./accounts { takings_in }
 
@@ -24,7 +24,10 @@ test "a tip can make a lower price the best offer" {
 // These play whole games, to check that the land's price rewards what the game is about.
 fn savings(foresight: Foresight) -> List<Int> {
   minds_tips = each(false, true)
-  List.filled_by(16, seed => play_until(u32(seed), foresight, 31, minds_tips: minds_tips).coins)
+  List.filled_by(
+    16,
+    seed => play_until(u32(seed), foresight, the_end, minds_tips: minds_tips).coins,
+  )
 }
 
 test "neither wild bananas nor a garden of one clone pays for the land" {
@@ -39,7 +42,7 @@ test "keeping the ancestors usually pays for the land, and can in every valley" 
 
 test "as many bunches are at stake in month 30 as can then be sold" (seed: u32, dug: List<BedId>) {
   var game = play_until(seed, :plants_only_clones, 27)
-  while game.month < 30 { game.play(:end_month) }
+  skip_to(edit game, 30)
   for bed in dug {
     if game.plant_in(bed) is not none { game.play(:dig_up(bed)) }
   }

@@ -1,6 +1,7 @@
 // A saved game is tested against the claims on Game and Notebook as it's read.
 import json
 
+import ../testing/games { the_end }
 import ../testing/gardener { Foresight, play_until }
 import ../testing/old_saves { before_feasts, first_release, without_tips }
 import ./game { Game }
@@ -20,12 +21,12 @@ test "but for tips, the same seed and moves give the same game as before there w
   expect without_tips(play_until(1, :expects_both_blights, 14)) == json.decode<Game>(before_feasts)
   expect List.filled_by(
     8,
-    seed => without_tips(play_until(u32(seed), :expects_both_blights, 31)).coins,
+    seed => without_tips(play_until(u32(seed), :expects_both_blights, the_end)).coins,
   ) == [2088, 1750, 1226, 1607, 1380, 1725, 1972, 2332]
 }
 
 test "a game that was really played reads back as it was" {
-  game = play_until(3, each(Foresight.all), each(2, 11, 31))
+  game = play_until(3, each(Foresight.all), each(2, 11, the_end))
   expect json.decode<Game>(json.encode(game)) == game
 }
 

@@ -1,13 +1,13 @@
 // Unless a test gives a seed, Silk Tusk is in bed 4 and Sunday Parrot in bed 5, counting from 0.
 import json
 
-import ../testing/games { tend_until, two_new_bananas }
+import ../testing/games { play_all, tend_until, two_new_bananas }
 import ../testing/old_saves { before_tips, without_tips }
 import ./accounts { earned_by, takings_in }
 import ./customers { Customer }
 import ./fruit { Flavor }
 import ./game { Game }
-import ./moves { BedId, Move }
+import ./moves { BedId }
 
 fn sell(edit game: Game, bed: BedId, customer: Customer) -> Int {
   before = game.coins
@@ -28,7 +28,7 @@ test "each regular tips once for each fruit, and a side shoot isn't new" {
   expect sell(edit game, 4, :mina) == 80
   tend_until(edit game, 6)
   expect sell(edit game, 5, :mina) == 80
-  for move in [Move.dig_up(2), :plant_shoot(4, 2)] { game.play(move) }
+  play_all(edit game, [:dig_up(2), :plant_shoot(4, 2)])
   tend_until(edit game, 7)
   expect sell(edit game, 4, :farid) == 80
   tend_until(edit game, 8)
@@ -62,7 +62,7 @@ test "a sale in an older save counts as the first time for that fruit's twin" {
 
 test "a delivery earns no tip, and doesn't use one up" {
   var game = two_new_bananas()
-  for move in [Move.sell(4, :mina), :deliver(5)] { game.play(move) }
+  play_all(edit game, [:sell(4, :mina), :deliver(5)])
   expect game.open_order()?.host == :mina and game.coins == 140
   tend_until(edit game, 6)
   expect sell(edit game, 5, :mina) == 80

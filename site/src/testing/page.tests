@@ -5,13 +5,10 @@ import test_tabs { BrowserTab, css, open_blank_tab }
 import ../rules/blight { Blight }
 import ../rules/game { Game }
 import ../rules/moves { Move }
+import ./games { game_after }
 
-// Seed 0 is the valley where Moss resists Yellow Spot, and Clay resists Black Streak. Its first
-// customers are Farid, Tomas, Ravi and Devi, and February's are Ravi, Leela, Mina and Tomas.
-pub fn open_after(moves: [Move]) -> BrowserTab {
-  var game = Game(0)
-  for move in moves { game.play(move) }
-  open_game(game)
+pub fn open_after(moves: [Move], month: Int = 1) -> BrowserTab {
+  open_game(game_after(moves, month: month))
 }
 
 pub fn open_game(game: Game) -> BrowserTab {

@@ -117,7 +117,7 @@ fn beads_on(tab: BrowserTab, button: Str) -> Text { beads_in(tab, ".move[aria-la
 
 test "each seedling is offered with its own sets, and their shields once they're known" {
   (month, clay) = each((1, "Clay"), (19, "Clay (Black Streak)"))
-  tab = open_after([Move.cross(0, 1)] + List.filled(month - 1, Move.end_month))
+  tab = open_after([:cross(0, 1)], month: month)
   select_bed(tab, 5)
   expect beads_on(tab, "Plant Silk Tusk") == "Nectar, Flour, {clay}"
   expect beads_on(tab, "Plant Sunday Parrot") == "Nectar, Flour, Yam"
@@ -125,14 +125,14 @@ test "each seedling is offered with its own sets, and their shields once they're
 }
 
 test "the forager offers each lost ancestor with its own sets and shields" {
-  tab = open_after([Move.dig_up(1), :dig_up(2)] + List.filled(18, Move.end_month))
+  tab = open_after([:dig_up(1), :dig_up(2)], month: 19)
   select_bed(tab, 5)
   expect beads_on(tab, "Buy Old Stony for 250") == "Stone, Moss (Yellow Spot)"
   expect beads_on(tab, "Buy Elephant Horn for 250") == "Flour, Butter, Yam, Clay (Black Streak)"
 }
 
 test "each side shoot is offered with its parent's sets and shields" {
-  tab = open_after(List.filled(18, Move.end_month))
+  tab = open_after([], month: 19)
   select_bed(tab, 5)
   expect beads_on(tab, "Copy Honey Finger") == "Honey, Nectar"
   expect beads_on(tab, "Copy Elephant Horn") == "Flour, Butter, Yam, Clay (Black Streak)"

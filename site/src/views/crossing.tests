@@ -1,6 +1,5 @@
 import test_tabs { css }
 
-import ../rules/moves { Move }
 import ../testing/games { first_harvest }
 import ../testing/page { beads_in, open_after, select_bed }
 
@@ -17,7 +16,7 @@ test "the forecast counts the seedlings' sets for each partner" {
 }
 
 test "the forecast gives the odds against each blight that has arrived" {
-  tab = open_after(List.filled(18, Move.end_month))
+  tab = open_after([], month: 19)
   tab.click("Cross")
   expect tab.texts(css(".odds b")) == ["0%", "50%", "0%"]
   tab.click("Not now")
@@ -76,8 +75,8 @@ test "the forecast says whether there will be seeds, and marks each likely flavo
 }
 
 test "the forecast gives nothing away about a blight that hasn't come" {
-  (months, odds) = each((8, 0), (9, 1), (17, 1))
-  tab = open_after(List.filled(months, Move.end_month))
+  (month, odds) = each((9, 0), (10, 1), (18, 1))
+  tab = open_after([], month: month)
   tab.click("Cross")
   expect tab.count(css(".odds b")) == odds
 }
@@ -106,7 +105,7 @@ test "each partner is shown with its own sets, and their shields once they're kn
     (10, "Moss (Yellow Spot)", "Clay"),
     (19, "Moss (Yellow Spot)", "Clay (Black Streak)"),
   )
-  tab = open_after(List.filled(month - 1, Move.end_month))
+  tab = open_after([], month: month)
   tab.click("Cross")
   expect tab.texts(css(".partner b")) == ["Elephant Horn", "Old Stony", "Red Aunty"]
   expect [2, 3, 4].map(bed => beads_in(tab, ".partner:has(#partner-{bed})"))
@@ -114,7 +113,7 @@ test "each partner is shown with its own sets, and their shields once they're kn
 }
 
 test "the plant that's being crossed is shown with its own sets" {
-  tab = open_after(List.filled(9, Move.end_month))
+  tab = open_after([], month: 10)
   select_bed(tab, 3)
   tab.click("Cross")
   expect beads_in(tab, "dialog h2") == "Stone, Moss (Yellow Spot)"

@@ -3,7 +3,7 @@ import test_tabs { BrowserTab, css, open_tab, wait }
 
 import ../rules/game { Game }
 import ../rules/moves { Move }
-import ../testing/games { birthday_game, wedding_game }
+import ../testing/games { birthday_game, game_after, skip_to, the_end, wedding_game }
 import ../testing/gardener { play_for_feasts, play_until }
 import ../testing/old_saves { before_feasts, with_coins, without_tips }
 import ../testing/page { open_after, open_game, saved_game }
@@ -15,7 +15,7 @@ test "exactly the land's price is enough" {
 
 test "a poor game ends short, with its sales charted, and nothing more can be done" with test_tabs {
   sales: List<Move> = [:taste(0), :end_month, :taste(1), :sell(0, :mina), :sell(1, :ravi)]
-  tab = open_after(sales + List.filled(28, Move.end_month))
+  tab = open_after(sales, month: 30)
   tab.click("Count the coins")
   tab.click("End the game")
   expect tab.texts(css(".verdict > *"))
@@ -70,7 +70,7 @@ test "Count the coins asks before it throws away two bunches that would win" wit
 }
 
 test "N asks about untasted bunches too, and a yes sells none of them" with test_tabs {
-  tab = open_after(List.filled(29, Move.end_month))
+  tab = open_after([], month: 30)
   before = saved_game(tab)
   tab.press("n")
   expect tab.is_visible("4 bunches could still be sold.")
@@ -95,9 +95,7 @@ test "the question counts the ripe bunches or the waiting customers, whichever a
   )
 
   // Six bunches are ripe, for four customers.
-  var game = Game(0)
-  shoots: List<Move> = [:plant_shoot(0, 4), :plant_shoot(1, 5)]
-  for move in shoots + List.filled(29, Move.end_month) { game.play(move) }
+  var game = game_after([:plant_shoot(0, 4), :plant_shoot(1, 5)], month: 30)
   for bed in 6 - dug..6 { game.play(:dig_up(bed)) }
   for bed in 0..sold {
     game.play(:taste(bed))
@@ -123,7 +121,7 @@ test "months 1 to 29 end without a question, though bunches are ripe" with test_
 }
 
 test "a yes doesn't end a game that another tab has moved in" with test_tabs {
-  tab = open_after(List.filled(29, Move.end_month))
+  tab = open_after([], month: 30)
   tab.click("Count the coins")
   open_tab("/").click("Taste bed 1")
   before = saved_game(tab)
@@ -168,7 +166,7 @@ test "the question tells of an untasted bunch that the wedding would take, besid
   // Bed 1's bunch is gone, so only bed 6's would do.
   var game = wedding_game(25)
   game.play(:dig_up(0))
-  while game.month < 30 { game.play(:end_month) }
+  skip_to(edit game, 30)
   expect game.refusal(:deliver(5)) == :untasted
   has_dug = each(false, true)
   if has_dug { game.play(:dig_up(5)) }
@@ -188,7 +186,7 @@ test "an earlier feast's last month ends without a question" with test_tabs {
 }
 
 fn ending_of(take game: Game) -> BrowserTab {
-  while not game.is_over { game.play(:end_month) }
+  skip_to(edit game, the_end)
   tab = open_game(game)
   tab.click("See the result")
   tab

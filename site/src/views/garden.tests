@@ -37,6 +37,6 @@ test "watering twice wastes no can, and an empty barrel says so" {
 }
 
 test "the top bar warns of a hot month" {
-  tab = open_after([:end_month, :end_month])
+  tab = open_after([], month: 3)
   expect tab.texts(css(".forecast span")) == ["Rain now", "Hot next"]
 }

@@ -1,7 +1,7 @@
 import test_tabs { BrowserTab, css, wait }
 
 import ../rules/moves { Move }
-import ../testing/games { first_harvest, wedding_game }
+import ../testing/games { first_harvest, first_sale, game_after, play_all, the_end, wedding_game }
 import ../testing/gardener { play_until }
 import ../testing/page { open_after, open_game, saved_game, select_bed }
 
@@ -30,32 +30,32 @@ test "doing just what Leela says leads to a seedless banana" {
 
 test "she has words for a poor cross, a missing parent, a rumor and the end" {
   crop: List<Move> = [:cross(0, 3), :plant_seedling(4, 4)]
-  (moves, months, words) = each<(List<Move>, Int, Text)>(
-    ([:cross(1, 3)], 0, "That wasn't the seedling you need. You can cross again next month."),
+  (moves, month, words) = each<(List<Move>, Int, Text)>(
+    ([:cross(1, 3)], 1, "That wasn't the seedling you need. You can cross again next month."),
     (
       [:dig_up(1), :dig_up(3)],
-      0,
+      1,
       "A seedless banana needs a parent with 4 sets. Pick an empty bed to see what you can get.",
     ),
     (
       crop,
-      6,
+      7,
       "They have Yellow Spot in the next valley. I wouldn't dig up any wild plants just now.",
     ),
     (
       crop,
-      30,
+      the_end,
       "That's the last of the chips. In another valley, other sets may hold the resistance.",
     ),
   )
 
-  tab = open_after([Move.taste(0), :sell(0, :farid)] + moves + List.filled(months, Move.end_month))
+  tab = open_after(first_sale + moves, month: month)
   expect tab.texts(css(".advice")) == [words]
 }
 
 test "she names the seedling that can stand in for a lost ancestor" {
-  bred: List<Move> = [:taste(0), :sell(0, :farid), :water(2), :cross(2, 0), :dig_up(2)]
-  tab = open_after(bred + List.filled(9, Move.end_month))
+  bred = first_sale + [:water(2), :cross(2, 0), :dig_up(2)]
+  tab = open_after(bred, month: 10)
   expect tab.has_text(css(".advice"), "Silk Tusk, in your seed tray, is the parent")
 }
 
@@ -73,8 +73,8 @@ test "she names the ancestor that has the missing resistance" {
 }
 
 test "she names the forager up to month 21, and then says that the fee is unlikely to pay" {
-  lost: List<Move> = [:taste(0), :sell(0, :farid), :dig_up(2)]
-  tab = open_after(lost + List.filled(20, Move.end_month))
+  lost = first_sale + [:dig_up(2)]
+  tab = open_after(lost, month: 21)
   expect tab.has_text(css(".advice"), "the forager sells Old Stony for 250")
   for _ in 22..=25 {
     tab.press("n")
@@ -108,8 +108,8 @@ test "she speaks of delivering only until the wedding is filled" {
 }
 
 test "she still names a free parent in the tray in months 22 to 25" {
-  bred: List<Move> = [:taste(0), :sell(0, :farid), :water(2), :cross(0, 2), :dig_up(2)]
-  tab = open_after(bred + List.filled(21, Move.end_month))
+  bred = first_sale + [:water(2), :cross(0, 2), :dig_up(2)]
+  tab = open_after(bred, month: 22)
   for _ in 22..=25 {
     expect tab.has_text(css(".advice"), "Sunday Parrot, in your seed tray, is the parent")
     tab.press("n")
@@ -130,14 +130,18 @@ test "she speaks of your seedless plants only if you have one" {
     ),
   )
 
-  tab = open_after(bred + List.filled(9, Move.end_month) + [:taste(0), :sell(0, :farid)])
+  var game = game_after(bred, month: 10)
+  play_all(edit game, first_sale)
+  tab = open_game(game)
   expect tab.texts(css(".advice")) == [words]
 }
 
 // Sunday Parrot, which waits in the tray until this month, is the only plant with Moss.
 fn plant_the_parent_in(month: Int) -> BrowserTab {
-  bred: List<Move> = [:taste(0), :sell(0, :farid), :water(2), :cross(0, 2), :dig_up(2)]
-  open_after(bred + List.filled(month - 1, Move.end_month) + [:plant_seedling(5, 2)])
+  bred = first_sale + [:water(2), :cross(0, 2), :dig_up(2)]
+  var game = game_after(bred, month: month)
+  game.play(:plant_seedling(5, 2))
+  open_game(game)
 }
 
 test "she doesn't count on a parent that's planted in month 26" {

@@ -1,12 +1,11 @@
 import test_tabs { css, wait }
 
-import ../rules/moves { Move }
 import ../testing/page { open_after, select_bed }
 
 with test_tabs
 
 test "a blight is rumored three months ahead, but its shield stays secret" {
-  tab = open_after(List.filled(5, Move.end_month))
+  tab = open_after([], month: 6)
   expect tab.count(css(".rumor")) == 0
   for distance in ["3 months", "2 months", "1 month"] {
     wait(1s)
@@ -17,7 +16,7 @@ test "a blight is rumored three months ahead, but its shield stays secret" {
 }
 
 test "Yellow Spot strikes a plant and its shoot alike, and spares Old Stony" {
-  tab = open_after([Move.plant_shoot(0, 4), :taste(0)] + List.filled(8, Move.end_month))
+  tab = open_after([:plant_shoot(0, 4), :taste(0)], month: 9)
   tab.click("Next month")
   expect tab.texts(css(".toll")) == ["It has struck 4 of your 5 plants."]
   expect tab.is_visible("Only the Moss set resists it, and that comes from Old Stony.")
@@ -31,7 +30,7 @@ test "Yellow Spot strikes a plant and its shoot alike, and spares Old Stony" {
 }
 
 test "Black Streak needs another ancestor" {
-  tab = open_after(List.filled(17, Move.end_month))
+  tab = open_after([], month: 18)
   tab.double_click("Next month")
   expect tab.is_visible("Only the Clay set resists it, and that comes from Elephant Horn.")
   expect tab.texts(css(".toll")) == ["It has struck 3 of your 4 plants."]
@@ -45,7 +44,7 @@ test "Black Streak needs another ancestor" {
 }
 
 test "a blighted bunch is offered, and paid for, by the hands that it has left" {
-  tab = open_after([Move.taste(0)] + List.filled(9, Move.end_month))
+  tab = open_after([:taste(0)], month: 10)
 
   // Only Mina gives Honey Finger more than one star, which is a coin a hand.
   expect tab.texts(css(".who b"))[0] != "Mina"

@@ -1,7 +1,7 @@
 import test_tabs { BrowserTab, css }
 
 import ../rules/game { Game }
-import ../testing/games { wedding_game }
+import ../testing/games { skip_to, the_end, wedding_game }
 import ../testing/page { open_game, select_bed }
 
 with test_tabs
@@ -55,7 +55,7 @@ test "there are marks only while an order is open" {
   match each("before", "filled", "missed") {
     "before" => game = Game(243)
     "filled" => game.play(:deliver(5))
-    else => for _ in 0..2 { game.play(:end_month) }
+    else => skip_to(edit game, the_end)
   }
 
   tab = open_game(game)

@@ -1,6 +1,6 @@
 import test_tabs { BrowserTab, css, wait }
 
-import ../rules/moves { Move }
+import ../testing/games { the_end }
 import ../testing/gardener { play_until }
 import ../testing/page { Pointer, open_after, open_game, press_at, saved_game }
 
@@ -41,7 +41,7 @@ fn press_its_spot(tab: BrowserTab, pointer: Pointer) {
 test "a double click does just what a single one does, in every kind of month" {
   set_time_limit(2m)
   (month, dialogs) = each((1, 0), (9, 1), (29, 0), (30, 1))
-  tab = open_after(List.filled(month - 1, Move.end_month))
+  tab = open_after([], month: month)
   tab.double_click(css(".next"))
   expect saved_game(tab).month == min(month + 1, 30)
   expect tab.count(css("dialog")) == dialogs
@@ -49,14 +49,14 @@ test "a double click does just what a single one does, in every kind of month" {
 
 test "two clicks or taps in under half a second are one press, whatever the first one opens" {
   set_time_limit(2m)
-  (months_ended, dialogs) = each((0, 0), (8, 1), (28, 0), (29, 1), (30, 1))
+  (month, dialogs) = each((1, 0), (9, 1), (29, 0), (30, 1), (the_end, 1))
   pointer = each(Pointer.all)
-  tab = open_after(List.filled(months_ended, Move.end_month))
+  tab = open_after([], month: month)
   press_its_spot(tab, pointer)
   after_one = saved_game(tab)
   wait(499ms)
   press_its_spot(tab, pointer)
-  expect after_one.month == min(months_ended + 2, 30) and saved_game(tab) == after_one
+  expect after_one.month == min(month + 1, 30) and saved_game(tab) == after_one
   expect tab.count(css("dialog")) == dialogs
 }
 
@@ -80,7 +80,7 @@ test "each press of a key counts, even just after a click" {
 test "after a double press, Escape or a later click outside still closes the ending" {
   set_time_limit(2m)
   pointer = each(Pointer.all)
-  tab = open_after(List.filled(30, Move.end_month))
+  tab = open_after([], month: the_end)
   for _ in 0..2 { press_its_spot(tab, pointer) }
   expect tab.count(css("dialog")) == 1
   if each(true, false) {
@@ -94,7 +94,7 @@ test "after a double press, Escape or a later click outside still closes the end
 }
 
 test "a double click on the last yes leaves the ending open" {
-  tab = open_after(List.filled(29, Move.end_month))
+  tab = open_after([], month: 30)
   tab.press("n")
   tab.double_click("End the game")
   expect tab.is_visible("The land goes to someone else")
@@ -103,7 +103,7 @@ test "a double click on the last yes leaves the ending open" {
 test "a second click is part of the press even at the far end of the month's button" {
   set_time_limit(2m)
   is_over = each(false, true)
-  tab = open_after(List.filled(if is_over { 30 } else { 0 }, Move.end_month))
+  tab = open_after([], month: if is_over { the_end } else { 1 })
   tab.resize(1280, 650)
   button = tab.bounding_box(if is_over { "See the result" } else { "Next month" })
   (x, y) = (button.x + 5.0, button.y + button.height / 2.0)
