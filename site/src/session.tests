@@ -1,10 +1,13 @@
 import json
-import test_tabs { BrowserTab, css, open_tab }
+import test_tabs { css, open_tab }
 
 import ./rules/game { Game }
 import ./rules/moves { Move }
-import ./testing/games { play_all, skip_to, the_end }
-import ./testing/page { open_after, saved_game, select_bed }
+import ./testing/games { game_after, the_end }
+import ./testing/page {
+  miss, open_after, open_save, save_in_another_tab, saved_game, saved_text, select_bed,
+  stale_notice,
+}
 
 with test_tabs
 
@@ -55,7 +58,7 @@ test "each new game has luck of its own" {
   var seeds = Set<u32>()
   for _ in 0..3 {
     for target in ["New game", "Start over"] { tab.click(target) }
-    seeds.add(json.decode<Game>(tab.stored(:local, "game") else panic("the game was saved")).seed)
+    seeds.add(saved_game(tab).seed)
   }
 
   expect seeds.size == 3
@@ -82,20 +85,16 @@ test "starting over asks first" {
 }
 
 test "a saved game that breaks the rules gives way to a new one" {
-  tab = open_after([:cross(0, 1), :end_month])
-  text = tab.stored(:local, "game") else panic("the game was saved")
+  text = json.encode(game_after([:cross(0, 1), :end_month]))
   (good, bad) = each((`"variety":3`, `"variety":99`), (`"father":2`, `"father":3`), (`"month"`, ""))
-  tab.store(:local, "game", text.replace(good, bad))
-  tab.reload()
+  tab = open_save(text.replace(good, bad))
   expect tab.texts(css(".date")) == ["January, month 1 of 30"]
   expect tab.is_visible("Your saved game couldn't be read, so this is a new one.")
 }
 
 test "a saved game can't show a seedless wild ancestor" {
-  tab = open_after([:end_month])
-  text = tab.stored(:local, "game") else panic("the game was saved")
-  tab.store(:local, "game", text.replace(`["honey","nectar"]`, `["honey","nectar","moss"]`))
-  tab.reload()
+  text = json.encode(game_after([:end_month]))
+  tab = open_save(text.replace(`["honey","nectar"]`, `["honey","nectar","moss"]`))
   expect tab.texts(css("#bed-1 .bead")) == ["H", "N"]
   expect tab.is_visible("Your saved game couldn't be read, so this is a new one.")
 }
@@ -132,21 +131,10 @@ test "a yes that comes after another tab's move changes nothing, and the player 
   first = open_after([])
   first.click(question)
   open_tab("/").click(each("Water bed 3", "Next month"))
-  before = first.stored(:local, "game")
+  before = saved_text(first)
   first.click(yes)
-  expect first.is_visible("The garden has changed in another tab, so nothing was done.")
-  expect first.stored(:local, "game") == before
-}
-
-const stale_notice = "The garden has changed in another tab, so nothing was done."
-
-// Another tab makes these moves, and this one doesn't hear of them.
-fn miss(tab: BrowserTab, moves: [Move], month: Int = 1) -> Game {
-  var newest = saved_game(tab)
-  play_all(edit newest, moves)
-  skip_to(edit newest, month)
-  tab.store(:local, "game", json.encode(newest), is_heard: false)
-  newest
+  expect first.is_visible(stale_notice)
+  expect saved_text(first) == before
 }
 
 test "Undo in a tab that has missed five months changes nothing, and shows the newest game" {
@@ -193,7 +181,7 @@ test "Start over in a tab that has missed a month changes nothing, and works the
 test "Play again doesn't erase a game that another tab has begun, unheard" {
   tab = open_after([], month: the_end)
   tab.press("n")
-  tab.store(:local, "game", json.encode(Game(1)), is_heard: false)
+  save_in_another_tab(tab, Game(1), is_heard: false)
   newest = miss(tab, [:end_month])
   tab.click("Play again")
   expect saved_game(tab) == newest and tab.is_visible(stale_notice)
@@ -226,7 +214,7 @@ test "however two tabs take turns, one takes back only its own moves and digs on
     match step {
       :elsewhere(chore, is_heard) => {
         expected.play(move_for(chore)) catch _ { continue }
-        tab.store(:local, "game", json.encode(expected), is_heard: is_heard)
+        save_in_another_tab(tab, expected, is_heard: is_heard)
         undoable.clear()
         is_stale = not is_heard
         continue

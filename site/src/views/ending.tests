@@ -6,7 +6,9 @@ import ../rules/moves { Move }
 import ../testing/games { birthday_game, game_after, skip_to, the_end, wedding_game }
 import ../testing/gardener { play_for_feasts, play_until }
 import ../testing/old_saves { before_feasts, with_coins, without_tips }
-import ../testing/page { open_after, open_game, saved_game }
+import ../testing/page {
+  miss, open_after, open_game, save_in_another_tab, saved_game, stale_notice,
+}
 
 test "exactly the land's price is enough" {
   expect headline(0) == "The land is yours"
@@ -126,21 +128,19 @@ test "a yes doesn't end a game that another tab has moved in" with test_tabs {
   open_tab("/").click("Taste bed 1")
   before = saved_game(tab)
   tab.click("End the game")
-  expect tab.is_visible("The garden has changed in another tab, so nothing was done.")
+  expect tab.is_visible(stale_notice)
   expect saved_game(tab) == before
 }
 
 test "a tab that slept through another's moves still asks, and its stale yes does nothing"
     with test_tabs {
   tab = open_game(play_until(11, :expects_both_blights, 29))
-  var game = play_until(11, :expects_both_blights, 30)
-  tab.store(:local, "game", json.encode(game), is_heard: false)
+  save_in_another_tab(tab, play_until(11, :expects_both_blights, 30), is_heard: false)
   tab.click("Next month")
   expect tab.is_visible("2 bunches could still be sold.")
-  game.play(:dig_up(0))
-  tab.store(:local, "game", json.encode(game), is_heard: false)
+  newest = miss(tab, [:dig_up(0)])
   tab.click("End the game")
-  expect saved_game(tab) == game
+  expect saved_game(tab) == newest
 }
 
 test "with no customer left, Count the coins asks just while the wedding would take a bunch"

@@ -1,10 +1,9 @@
-import json
 import test_tabs { BrowserTab, css, wait }
 
 import ../rules/game { Game }
 import ../testing/games { birthday_game, wedding_game }
 import ../testing/old_saves { before_feasts }
-import ../testing/page { beads_in, open_after, open_game, saved_game, select_bed }
+import ../testing/page { beads_in, miss, open_game, open_save, saved_game, select_bed }
 
 with test_tabs
 
@@ -83,18 +82,14 @@ test "Undo takes back a delivery with its prize, and a reload keeps it" {
 }
 
 test "a tab that slept through another's delivery can't win the prize again" {
-  var game = wedding_game(29)
-  tab = open_game(game)
-  game.play(:deliver(5))
-  tab.store(:local, "game", json.encode(game), is_heard: false)
+  tab = open_game(wedding_game(29))
+  newest = miss(tab, [:deliver(5)])
   tab.click(each(css(".deliver"), css(".move[aria-label^=Deliver]")))
-  expect saved_game(tab) == game and tab.has_text(css(".toast"), "The order has been filled.")
+  expect saved_game(tab) == newest and tab.has_text(css(".toast"), "The order has been filled.")
 }
 
 test "a save from before there were feasts opens with its garden, its coins and the festival" {
-  tab = open_after([])
-  tab.store(:local, "game", before_feasts)
-  tab.reload()
+  tab = open_save(before_feasts)
   expect score(tab) == ["502", "0 of 12 hands"] and tab.has_text(css(".order h2"), "'s festival")
   expect tab.texts(css(".tag b")) == [
     "Honey Finger", "Elephant Horn", "Old Stony", "Red Aunty", "Dancing Prince", "Copper Sickle",

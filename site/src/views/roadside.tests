@@ -1,10 +1,11 @@
-import json
 import test_tabs { BrowserTab, css }
 
 import ../rules/customers { Customer }
 import ../testing/games { first_harvest, tend_until, two_new_bananas, wedding_game }
 import ../testing/old_saves { before_tips, two_tips_for_one_fruit }
-import ../testing/page { open_after, open_game, saved_game, select_bed }
+import ../testing/page {
+  miss, open_after, open_game, open_save, save_in_another_tab, saved_game, select_bed, stale_notice,
+}
 
 with test_tabs
 
@@ -139,7 +140,7 @@ test "twins get the same offer, before and after one of them is sold" {
 
   game.play(:sell(4, :mina))
   tend_until(edit game, 7)
-  tab.store(:local, "game", json.encode(game))
+  save_in_another_tab(tab, game, is_heard: true)
   expect coins(tab) == "80" and bubble(tab, :mina)[1..] == ["Sell Silk Bangle", without_tip]
   expect [5, 6].map(bed => offer_from(tab, :mina, bed)) == [without_tip, without_tip]
   tab.click(css(".offers b", text: "Sell to Mina"))
@@ -147,9 +148,7 @@ test "twins get the same offer, before and after one of them is sold" {
 }
 
 test "a save with two tips for one fruit keeps its coins and its takings" {
-  tab = open_after([])
-  tab.store(:local, "game", two_tips_for_one_fruit)
-  tab.reload()
+  tab = open_save(two_tips_for_one_fruit)
   tab.click("Takings")
   expect coins(tab) == "160"
   expect tab.is_visible("Month 4: 80 coins") and tab.is_visible("Month 7: 80 coins")
@@ -163,9 +162,7 @@ test "the tip is the same for one hand as for six, and there's none for four sta
 }
 
 test "a save from before there were tips has the coins that it had, and its first times used" {
-  tab = open_after([])
-  tab.store(:local, "game", before_tips)
-  tab.reload()
+  tab = open_save(before_tips)
   tab.click("Takings")
   expect coins(tab) == "60" and tab.is_visible("Month 4: 60 coins")
   expect bubble(tab, :mina) == ["That's perfect!", "★★★★★ +60"]
@@ -183,21 +180,19 @@ test "a tab that slept through another's sale doesn't sell for less than its but
   select_bed(tab, 5)
   game.play(:sell(4, :mina))
   tend_until(edit game, 6)
-  tab.store(:local, "game", json.encode(game), is_heard: false)
+  save_in_another_tab(tab, game, is_heard: false)
   tab.click(each(css("#buyer-mina .sell"), css(".offers b", text: "Sell to Mina")))
   expect saved_game(tab) == game
-  expect tab.is_visible("The garden has changed in another tab, so nothing was done.")
+  expect tab.is_visible(stale_notice)
   expect offer_from(tab, :mina, 5) == without_tip
 }
 
 test "a tab that slept still sells if the offer stands, and is told why if there's none" {
-  var game = two_new_bananas()
-  tab = open_game(game)
+  tab = open_game(two_new_bananas())
   is_gone = each(false, true)
-  game.play(if is_gone { :sell(4, :mina) } else { :sell(5, :farid) })
-  tab.store(:local, "game", json.encode(game), is_heard: false)
+  newest = miss(tab, [if is_gone { :sell(4, :mina) } else { :sell(5, :farid) }])
   tab.click(css("#buyer-mina .sell"))
-  expect saved_game(tab).coins == game.coins + (if is_gone { 0 } else { 80 })
+  expect saved_game(tab).coins == newest.coins + (if is_gone { 0 } else { 80 })
   expect tab.is_visible("It isn't ripe yet.") == is_gone
 }
 
