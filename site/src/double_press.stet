@@ -1,9 +1,45 @@
-// A double click or tap counts as one press on the month's button, since a month can't be taken
-// back, and on any button that opens a dialog. This goes by time, since a browser doesn't always
-// count a second tap, or a click that has slipped a little.
+// A double click or tap counts as one press. This goes by time, since a browser doesn't always
+// count a second tap, or a click that has slipped a little. There are two rules:
+// - After a click on the month's button, another does nothing anywhere on that button, or outside
+//   the ending that it opened. See `accept_month_click` and `MonthDialog`.
+// - After a click that opens any dialog, another near that spot does nothing. See `guard_dialogs`.
 import browser
+import widgets/dialog
 
 const limit = 500ms
+
+// A month can't be taken back, so its button goes by each event's time stamp, which is right even
+// on a busy page.
+var last_month_click_ms: F64? = none
+
+fn follows_month_click(event: PointerEvent) -> Bool {
+  @last_month_click_ms is some(last) and event.time_stamp - last < F64(limit.ms())
+}
+
+// Notes a click on the month's button, and returns false if it's part of the one before.
+pub fn accept_month_click(event: PointerEvent) -> Bool {
+  is_key = event.click_count == 0
+  if is_key { return true }
+
+  is_new = not follows_month_click(event)
+  @last_month_click_ms = event.time_stamp
+  is_new
+}
+
+// For a dialog that the month's button opens, and that a click outside closes. The button is wider
+// than `longest_slip`, so `guard_dialogs` would let a second click at its far end close this.
+pub view MonthDialog(on.close, children: view(), ...dialog) {
+  var is_same_press = false
+
+  <dialog.Dialog
+    ...
+    on.pointerdown={@is_same_press = follows_month_click(event)}
+    on.close={if not @is_same_press { on.close() }}
+    on.cancel={on.close()}
+  >
+    children()
+  </dialog.Dialog>
+}
 
 // This is about a fingertip's width, in pixels.
 const longest_slip = 40.0
@@ -15,23 +51,8 @@ data Click { down: MouseEvent, dialog: Element? }
 // `follows` is the click, if any, that came less than half a second before the pointer went down.
 data Press { down: MouseEvent, follows: Click? }
 
-var last_press_ms: F64? = none
 var recent_click: Click? = none
 var press: Press? = none
-
-pub fn is_repeat(event: PointerEvent) -> Bool {
-  @last_press_ms is some(last) and event.time_stamp - last < F64(limit.ms())
-}
-
-// Notes a press of the month's button, and returns false if it's part of the one before.
-pub fn accept(event: PointerEvent) -> Bool {
-  is_key = event.click_count == 0
-  if is_key { return true }
-
-  is_new = not is_repeat(event)
-  @last_press_ms = event.time_stamp
-  is_new
-}
 
 // Keeps the second half of a double press from a dialog that its first half opened. These listeners
 // capture, so they come before every dialog's own, including those of dialog.confirm.
@@ -58,6 +79,7 @@ fn screen_click(event: MouseEvent) {
   }
 }
 
+// This sleeps, since the time stamps that a window's listeners get don't follow a test's clock.
 action remember(click: Click) {
   restart if running
 
@@ -68,8 +90,8 @@ action remember(click: Click) {
 
 fn is_second_half(event: MouseEvent) -> Bool {
   some(Press { down, follows: some(first) }) = @press else return false
-  dialog = dialog_under(event) else return false
-  dialog != first.dialog and distance(first.down, down) <= longest_slip
+  landed_on = dialog_under(event) else return false
+  landed_on != first.dialog and distance(first.down, down) <= longest_slip
 }
 
 fn distance(from: MouseEvent, to: MouseEvent) -> F64 {

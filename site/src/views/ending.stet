@@ -1,11 +1,10 @@
 // How the thirty months turned out.
 import icons { Icon }
-import widgets/dialog
 
 import ../art/banana_plant { peel_hue }
 import ../art/cut_banana { CutBanana }
 import ../art/people { Head, Person }
-import ../double_press
+import ../double_press { MonthDialog }
 import ../rules/accounts { best_seller, earned_by }
 import ../rules/customers { Customer }
 import ../rules/feasts { Feast }
@@ -26,19 +25,10 @@ table headline(spare_coins: Int) -> Str {
 }
 
 pub view Ending() {
-  // A click outside closes this, unless it's the rest of the press that opened it.
-  var is_repeat = false
-
   spare_coins = session.game.coins - land_price
   has_won = spare_coins >= 0
 
-  <dialog.Dialog
-    class="roomy"
-    aria-label="The end"
-    on.pointerdown={@is_repeat = double_press.is_repeat(event)}
-    on.close={if not @is_repeat { session.close_overlay() }}
-    on.cancel={session.close_overlay()}
-  >
+  <MonthDialog class="roomy" aria-label="The end" on.close={session.close_overlay()}>
     <div class="crowd" class.cheering={has_won}>
       for customer in Customer.all {
         <Person customer={customer} mood={if has_won { 5 } else { 1 }}/>
@@ -64,7 +54,7 @@ pub view Ending() {
       <button on.click={session.close_overlay()}>"Look around"</button>
       <button class="primary" on.click={session.start_over()}>"Play again"</button>
     </div>
-  </dialog.Dialog>
+  </MonthDialog>
 }
 
 view Feasts() {

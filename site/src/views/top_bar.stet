@@ -18,7 +18,10 @@ pub view TopBar() {
         value={session.game.coins}
       ></progress>
     </div>
-    <button class="next" on.click={if double_press.accept(event) { session.end_month() }}>
+    <button
+      class="next"
+      on.click={if double_press.accept_month_click(event) { session.end_month() }}
+    >
       {next_step()} <Icon name={icons.arrow_right}/>
     </button>
   </header>
