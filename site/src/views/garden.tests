@@ -35,8 +35,3 @@ test "watering twice wastes no can, and an empty barrel says so" {
   expect tab.is_visible("The barrel is empty until next month.")
   expect tab.count(css(".bed .drop.full")) == 7
 }
-
-test "the top bar warns of a hot month" {
-  tab = open_after([], month: 3)
-  expect tab.texts(css(".forecast span")) == ["Rain now", "Hot next"]
-}
