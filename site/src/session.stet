@@ -4,6 +4,7 @@ import extra/undo
 import widgets/dialog
 import widgets/toasts
 
+import ./questions { Question }
 import ./rules/blight { Blight }
 import ./rules/customers { Customer }
 import ./rules/feasts { Feast, feast_in }
@@ -62,13 +63,13 @@ pub fn play(move: Move) -> ignorable Bool {
 }
 
 // Asks before something is destroyed. A yes counts only for the garden that it was asked about.
-pub fn confirm(question: Str, detail: Str, accept: Str, decline: Str) -> Bool {
+fn confirm(question: Question) -> Bool {
   before = copy @game
   is_sure = await dialog.confirm(
-    question,
-    detail: detail,
-    accept: accept,
-    decline: decline,
+    question.title,
+    detail: question.detail,
+    accept: question.accept,
+    decline: question.decline,
     is_destructive: true,
   )
   @saved.read_again()
@@ -124,6 +125,19 @@ pub fn cross(mother: BedId, father: BedId) {
   if play(:cross(mother, father)) { show(:tray) }
 }
 
+pub action dig_up(bed: BedId) {
+  skip if running
+
+  if not was_up_to_date() { return }
+  plant = @game.plant_in(bed) else return
+  if @game.plants_of(plant.variety) == 1 {
+    question = questions.before_digging_up_the_last(@game.variety(plant.variety))
+    if not await confirm(question) { return }
+  }
+
+  play(:dig_up(bed))
+}
+
 // Once the game is over, this just shows its ending again.
 pub action end_month() {
   skip if running
@@ -133,13 +147,7 @@ pub action end_month() {
   bunches = bunches_at_stake(@game)
   is_wanted = is_order_at_stake(@game)
   if bunches > 0 or is_wanted {
-    is_sure = await confirm(
-      "End the game now?",
-      detail: what_is_at_stake(bunches, is_wanted),
-      accept: "End the game",
-      decline: "Keep selling",
-    )
-    if not is_sure { return }
+    if not await confirm(questions.before_the_end(bunches, is_wanted)) { return }
   }
 
   if not @game.is_over { play(:end_month) }
@@ -149,20 +157,14 @@ pub action end_month() {
   }
 }
 
-fn what_is_at_stake(bunches: Int, is_wanted: Bool) -> Text {
-  var lines = List<Text>()
-  if bunches > 0 {
-    lines.push("{bunches.with_noun("bunch", "bunches")} could still be sold.")
-  }
-
-  if is_wanted { lines.push("The wedding would still take a bunch.") }
-  lines.join(" ")
-}
-
 pub fn take_back() {
   if not was_up_to_date() { return }
   var restored = copy @game
   if @history.undo(edit restored) { @saved.set(restored) }
+}
+
+pub fn offer_new_game() {
+  if await confirm(questions.before_a_new_game) { start_over() }
 }
 
 pub fn start_over() {

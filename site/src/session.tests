@@ -4,7 +4,10 @@ import test_tabs { css, open_tab }
 import ./rules/game { Game }
 import ./rules/moves { Move }
 import ./testing/games { game_after, the_end }
-import ./testing/page { miss, open_after, open_save, save_in_another_tab, saved_game, saved_text, select_bed, stale_notice }
+import ./testing/page {
+  miss, open_after, open_save, save_in_another_tab, saved_game, saved_text, select_bed,
+  stale_notice,
+}
 
 with test_tabs
 

@@ -6,7 +6,9 @@ import ../rules/moves { Move }
 import ../testing/games { birthday_game, game_after, skip_to, the_end, wedding_game }
 import ../testing/gardener { play_for_feasts, play_until }
 import ../testing/old_saves { before_feasts, with_coins, without_tips }
-import ../testing/page { miss, open_after, open_game, save_in_another_tab, saved_game, stale_notice }
+import ../testing/page {
+  miss, open_after, open_game, save_in_another_tab, saved_game, stale_notice,
+}
 
 test "exactly the land's price is enough" {
   expect headline(0) == "The land is yours"

@@ -39,18 +39,8 @@ view Buttons() {
       <Icon name={icons.undo_2}/> "Undo"
     </button>
     <a class="button small" href="#almanac"><Icon name={icons.book_open}/> "Almanac"</a>
-    <button class="small" on.click={await offer_new_game()}>"New game"</button>
+    <button class="small" on.click={await session.offer_new_game()}>"New game"</button>
   </div>
-}
-
-fn offer_new_game() {
-  is_sure = await session.confirm(
-    "Start over in a new valley?",
-    detail: "This garden and its varieties will be lost.",
-    accept: "Start over",
-    decline: "Keep playing",
-  )
-  if is_sure { session.start_over() }
 }
 
 fn choose(bed: BedId) {

@@ -38,7 +38,7 @@ pub view PlantCard(bed: BedId, plant: Plant) {
       label="Dig up"
       hint="Free this bed"
       refusal={session.game.refusal(:dig_up(bed))}
-      on.press={dig_up(bed)}
+      on.press={session.dig_up(bed)}
     >
       <Icon name={icons.shovel}/>
     </MoveButton>
@@ -79,33 +79,4 @@ view ShootButton(from: BedId) {
   >
     <Icon name={icons.sprout}/>
   </MoveButton>
-}
-
-action dig_up(bed: BedId) {
-  skip if running
-
-  if not session.was_up_to_date() { return }
-  plant = session.game.plant_in(bed) else return
-  if session.game.plants_of(plant.variety) == 1 {
-    if not await confirm_loss(session.game.variety(plant.variety)) { return }
-  }
-
-  session.play(:dig_up(bed))
-}
-
-fn confirm_loss(variety: Variety) -> Bool {
-  detail = if variety.parents is none {
-    "It may hold a resistance that nothing else has. Only the forager can bring it back."
-  } else if is_fertile(variety.genome) {
-    "You won't be able to breed from it again."
-  } else {
-    "It has no seeds, so this variety ends here."
-  }
-
-  await session.confirm(
-    "Dig up your last {variety.name}?",
-    detail: detail,
-    accept: "Dig it up",
-    decline: "Keep it",
-  )
 }
