@@ -37,7 +37,9 @@ claim before session.play(move) {
 
 // No button digs up a plant until it has found that this tab shows the newest save.
 claim before session.play(move) {
-  move is not :dig_up(_) or session.was_up_to_date returned true
+  if move is :dig_up(_) {
+    any session.catch_up(premise) returned true { premise is :same_game(_) }
+  }
 }
 
 view Page() {

@@ -20,7 +20,12 @@ pub fn before_digging_up_the_last(variety: Variety) -> Question {
     "It has no seeds, so this variety ends here."
   }
 
-  Question { title: "Dig up your last {variety.name}?", detail, accept: "Dig it up", decline: "Keep it" }
+  Question {
+    title: "Dig up your last {variety.name}?",
+    detail,
+    accept: "Dig it up",
+    decline: "Keep it",
+  }
 }
 
 pub fn before_the_end(unsold_bunches: Int, is_order_at_stake: Bool) -> Question {

@@ -28,7 +28,7 @@ pub var overlay: Overlay? = none
 var first_game = random_game()
 var history = undo.History<Game>.new()
 
-live saved = storage.slot("game", @first_game, on.outside_change: forget_last_game())
+live saved = storage.slot("game", @first_game, on.outside_change: clear_undo_and_overlay())
 
 pub live game = @saved.value
 pub live open_order = @game.open_order()
@@ -42,6 +42,34 @@ task report_lost_game {
 
 fn random_game() -> Game { Game(u32(Random.below(1_000_000_000))) }
 
+// Tabs share one save, and this one may not have heard of another's moves. So whatever changes the
+// game first calls `catch_up`, and says what has to be unchanged for it to go ahead.
+pub type Premise =
+  // Most moves, and the end of a month, are made on the newest save, whatever it holds.
+  | nothing
+  // A sale stops if it wouldn't pay what its button showed.
+  | same_offer(Customer, Offer)
+  // Undo, Dig up, starting over and a yes to a question stop at any change, since the player
+  // wouldn't know what they were about to lose.
+  | same_game(Game)
+
+// Loads and shows the newest save. Returns false, having warned the player, if the premise no
+// longer holds.
+pub fn catch_up(premise: Premise) -> ignorable Bool {
+  @saved.read_again()
+  holds = match premise {
+    :nothing => true
+    :same_offer(customer, shown) => not has_changed(@game, customer, shown)
+    :same_game(shown) => @game == shown
+  }
+
+  if not holds {
+    toasts.show("The garden has changed in another tab, so nothing was done.", kind: :warning)
+  }
+
+  holds
+}
+
 // Taking back one of these would let the player see the future and then change it, or would lose a
 // name that can't be given again.
 fn is_final(move: Move) -> Bool {
@@ -50,8 +78,7 @@ fn is_final(move: Move) -> Bool {
 
 // Returns false, having told the player why, if the move is refused.
 pub fn play(move: Move) -> ignorable Bool {
-  // Undo has to go back to the newest save, which this tab may not have heard of.
-  @saved.read_again()
+  catch_up(:nothing)
   before = copy @game
   @saved.change(it => it.play(move)) catch refusal {
     toasts.show(refusal.reason, kind: :warning)
@@ -64,7 +91,7 @@ pub fn play(move: Move) -> ignorable Bool {
 
 // Asks before something is destroyed. A yes counts only for the garden that it was asked about.
 fn confirm(question: Question) -> Bool {
-  before = copy @game
+  asked_about = copy @game
   is_sure = await dialog.confirm(
     question.title,
     detail: question.detail,
@@ -72,26 +99,7 @@ fn confirm(question: Question) -> Bool {
     decline: question.decline,
     is_destructive: true,
   )
-  @saved.read_again()
-  if is_sure and @game != before {
-    report_outside_change()
-    return false
-  }
-
-  is_sure
-}
-
-// Shows the newest save. Returns false, having told the player, if this tab had missed another's
-// moves, since they wouldn't know what they were about to destroy.
-pub fn was_up_to_date() -> Bool {
-  shown = copy @game
-  @saved.read_again()
-  if @game != shown { report_outside_change() }
-  @game == shown
-}
-
-fn report_outside_change() {
-  toasts.show("The garden has changed in another tab, so nothing was done.", kind: :warning)
+  catch_up(if is_sure { :same_game(asked_about) } else { :nothing }) and is_sure
 }
 
 pub fn select(bed: BedId) { @selected_bed = bed }
@@ -106,14 +114,8 @@ pub fn taste(bed: BedId) {
   if play(:taste(bed)) { show(:tasting(plant.variety)) }
 }
 
-// A sale is made on the newest save, where the offer that this tab shows may no longer stand.
 pub fn sell(customer: Customer, shown: Offer) {
-  @saved.read_again()
-  if has_changed(@game, customer, shown) {
-    report_outside_change()
-  } else {
-    play(:sell(shown.bed, customer))
-  }
+  if catch_up(:same_offer(customer, shown)) { play(:sell(shown.bed, customer)) }
 }
 
 pub fn deliver(bed: BedId) {
@@ -128,7 +130,7 @@ pub fn cross(mother: BedId, father: BedId) {
 pub action dig_up(bed: BedId) {
   skip if running
 
-  if not was_up_to_date() { return }
+  if not catch_up(:same_game(@game)) { return }
   plant = @game.plant_in(bed) else return
   if @game.plants_of(plant.variety) == 1 {
     question = questions.before_digging_up_the_last(@game.variety(plant.variety))
@@ -142,8 +144,7 @@ pub action dig_up(bed: BedId) {
 pub action end_month() {
   skip if running
 
-  // A move is made on the newest save, which this tab may not have heard of.
-  @saved.read_again()
+  catch_up(:nothing)
   bunches = bunches_at_stake(@game)
   is_wanted = is_order_at_stake(@game)
   if bunches > 0 or is_wanted {
@@ -158,7 +159,7 @@ pub action end_month() {
 }
 
 pub fn take_back() {
-  if not was_up_to_date() { return }
+  if not catch_up(:same_game(@game)) { return }
   var restored = copy @game
   if @history.undo(edit restored) { @saved.set(restored) }
 }
@@ -168,13 +169,14 @@ pub fn offer_new_game() {
 }
 
 pub fn start_over() {
-  if not was_up_to_date() { return }
+  if not catch_up(:same_game(@game)) { return }
   @saved.set(random_game())
   @selected_bed = 0
-  forget_last_game()
+  clear_undo_and_overlay()
 }
 
-fn forget_last_game() {
+// After a new game, or any move in another tab, these belong to a garden that has gone.
+fn clear_undo_and_overlay() {
   @history.clear()
   close_overlay()
 }

@@ -3,7 +3,9 @@ import test_tabs { BrowserTab, css }
 import ../rules/customers { Customer }
 import ../testing/games { first_harvest, tend_until, two_new_bananas, wedding_game }
 import ../testing/old_saves { before_tips, two_tips_for_one_fruit }
-import ../testing/page { miss, open_after, open_game, open_save, save_in_another_tab, saved_game, select_bed, stale_notice }
+import ../testing/page {
+  miss, open_after, open_game, open_save, save_in_another_tab, saved_game, select_bed, stale_notice,
+}
 
 with test_tabs
 
