@@ -7,7 +7,7 @@ import ./market { best_price }
 import ./moves { BedId, every_bed }
 import ./notebook { VarietyId }
 import ./plant { Stage }
-import ./promises/advising { has_a_seedless_plant, has_one_in_time, is_sound }
+import ./promises/advising { has_a_seedless_plant, has_none_in_the_tray, has_one_in_time, is_sound }
 
 const last_month_to_sow = last_month - Stage.seedling.months_to_fruit
 
@@ -17,17 +17,19 @@ const last_month_for_a_new_parent = last_month_to_sow - 2
 // After this, it takes unusual luck to earn the forager's fee back.
 const last_month_for_the_forager = 21
 
+// A crop needs a parent with two sets, one with four, and each blight's shield in some parent.
+pub type ParentKind = with_sets(FertileSets) | with_shield(ChromosomeSet)
+pub type FertileSets = Int where it == 2 or it == 4
+
 pub type Advice =
   | taste_first
   | sell_first(has_seeds: Bool)
   | cross
   | cross_next_month
-  | find_a_parent(sets: Int)
   | plant_seedling
   | plant_parent(VarietyId)
-  | breed_resistance
-  | cross_for_shields
-  | recover(ChromosomeSet)
+  | cross_for_shields(grows_seedless: Bool)
+  | buy_parent(ParentKind)
   | skip_the_forager
   | beware(Blight)
   | water
@@ -75,16 +77,11 @@ fn toward_a_crop(game: Game) -> Advice {
 
   if game.tray.any(id => is_good_crop(game, game.variety(id).genome)) { return :plant_seedling }
 
-  for blight in blights_in(game.month) {
-    shield = game.valley().shield(blight)
-    if not has_parent_with_shield(game, shield) {
-      return instead_of_buying(game, parent => parent.has(shield)) else :recover(shield)
-    }
-  }
-
-  for sets in [2, 4] {
-    if not has_parent_with_sets(game, sets) {
-      return instead_of_buying(game, parent => parent.size == sets) else :find_a_parent(sets)
+  if missing_parent(game) is some(kind) {
+    return if game.month > last_month_for_a_new_parent {
+      :wind_down
+    } else {
+      way_to_get(game, kind)
     }
   }
 
@@ -92,58 +89,60 @@ fn toward_a_crop(game: Game) -> Advice {
     return if game.month < last_month_to_sow { :cross_next_month } else { :wind_down }
   }
 
-  if blights_in(game.month).is_empty() { return :cross }
-  if grows_seedless(game) { :breed_resistance } else { :cross_for_shields }
+  if blights_in(game.month).is_empty() { :cross } else { :cross_for_shields(grows_seedless(game)) }
 }
 
-fn has_parent_with_shield(game: Game, shield: ChromosomeSet) -> Bool {
-  claim result == has_one_in_time(game, :recover(shield))
+fn missing_parent(game: Game) -> ParentKind? {
+  for blight in blights_in(game.month) {
+    kind = ParentKind.with_shield(game.valley().shield(blight))
+    if not has_parent(game, kind) { return kind }
+  }
 
-  every_bed.any(bed => parent_in(game, bed) is some(parent) and parent.has(shield))
+  [ParentKind.with_sets(2), :with_sets(4)].first_where(kind => not has_parent(game, kind))
 }
 
-fn has_parent_with_sets(game: Game, sets: Int) -> Bool {
-  claim if sets != 3 { result == has_one_in_time(game, :find_a_parent(sets)) }
+fn has_parent(game: Game, kind: ParentKind) -> Bool {
+  claim result == has_one_in_time(game, kind)
 
-  every_bed.any(bed => parent_in(game, bed)?.size == sets)
+  every_bed.any(bed => genome_in_time(game, bed) is some(genome) and kind.fits(genome))
 }
 
-// She counts on a parent only if it could be old enough for the last cross that can bear fruit.
-fn parent_in(game: Game, bed: BedId) -> Genome? {
+fn ParentKind.fits(self, genome: Genome) -> Bool {
+  match self {
+    :with_sets(count) => genome.size == count
+    :with_shield(shield) => is_fertile(genome) and genome.has(shield)
+  }
+}
+
+// She counts on a plant only if it could be old enough for the last cross that can bear fruit.
+fn genome_in_time(game: Game, bed: BedId) -> Genome? {
   plant = try game.plant_in(bed)
-  genome = game.variety(plant.variety).genome
   is_in_time = game.month + months_until_grown(plant.stage) <= last_month_to_sow
-  if is_fertile(genome) and is_in_time { genome } else { none }
+  if is_in_time { game.variety(plant.variety).genome } else { none }
 }
 
 fn months_until_grown(stage: Stage) -> Int {
   if stage.is_grown { 0 } else { stage.months_to_fruit - Stage.flowering.months_to_fruit }
 }
 
+// A parent from the tray is free, so it comes before the forager.
+fn way_to_get(game: Game, kind: ParentKind) -> Advice {
+  proved require game.month <= last_month_for_a_new_parent
+  claim match result {
+    :buy_parent(bought) => bought == kind and has_none_in_the_tray(game, kind) and game.month <= 21
+    :skip_the_forager => has_none_in_the_tray(game, kind) and 22 <= game.month <= 25
+    else => result is :plant_parent(_) and is_sound(game, result)
+  }
+
+  for id in game.tray {
+    if kind.fits(game.variety(id).genome) { return :plant_parent(id) }
+  }
+
+  if game.month > last_month_for_the_forager { :skip_the_forager } else { :buy_parent(kind) }
+}
+
 fn grows_seedless(game: Game) -> Bool {
   claim result == has_a_seedless_plant(game)
 
   every_bed.any(bed => game.genome_in(bed) is some(genome) and not is_fertile(genome))
-}
-
-// Returns none if the forager is the best way to get the parent that's missing.
-fn instead_of_buying(game: Game, would_do: fn(Genome) -> Bool) -> Advice? {
-  spec has_none = every id in game.tray {
-    not (is_fertile(game.variety(id).genome) and would_do(game.variety(id).genome))
-  }
-
-  claim match result {
-    none => has_none and game.month <= 21
-    some(:skip_the_forager) => has_none and 22 <= game.month <= 25
-    some(:wind_down) => game.month >= 26
-    some(advice) => is_sound(game, advice)
-  }
-
-  if game.month > last_month_for_a_new_parent { return :wind_down }
-  for id in game.tray {
-    genome = game.variety(id).genome
-    if is_fertile(genome) and would_do(genome) { return :plant_parent(id) }
-  }
-
-  if game.month > last_month_for_the_forager { :skip_the_forager } else { none }
 }

@@ -9,8 +9,9 @@ fn advice_after(moves: [Move], month: Int = 1) -> Advice {
 
 test "Leela warns of a blight, and then points to the parents or the forager" {
   expect advise(play_until(0, :expects_both_blights, 7)) == :beware(:yellow)
-  expect advise(play_until(0, :expects_both_blights, 10)) == :breed_resistance
-  expect advise(play_until(0, :plants_only_clones, 10)) == :recover(:moss)
+  expect advise(play_until(0, :expects_both_blights, 10))
+    == :cross_for_shields(grows_seedless: true)
+  expect advise(play_until(0, :plants_only_clones, 10)) == :buy_parent(:with_shield(:moss))
 }
 
 test "she doesn't suggest a cross that can't be made" {
@@ -20,11 +21,11 @@ test "she doesn't suggest a cross that can't be made" {
   game.play(:cross(1, 3))
   expect advise(game) == :cross_next_month
   game.play(:dig_up(2))
-  expect advise(game) == :find_a_parent(2)
+  expect advise(game) == :buy_parent(:with_sets(2))
 }
 
 test "she gives up on breeding once a seedling couldn't fruit in time" {
-  expect advise(play_until(0, :never_crosses, 27)) == :cross_for_shields
+  expect advise(play_until(0, :never_crosses, 27)) == :cross_for_shields(grows_seedless: false)
   expect advise(play_until(0, each(:never_crosses, :plants_only_clones), 28)) == :wind_down
 
   var game = play_until(0, :never_crosses, 27)
@@ -34,7 +35,8 @@ test "she gives up on breeding once a seedling couldn't fruit in time" {
 
 test "a side shoot is a parent in time if it's planted by month 26" {
   // The shoot is left as the only plant with Moss.
-  (month, advice) = each<(Int, Advice)>((26, :cross_for_shields), (27, :wind_down))
+  (month, advice) =
+    each<(Int, Advice)>((26, :cross_for_shields(grows_seedless: false)), (27, :wind_down))
   copied: List<Move> = [:plant_shoot(2, 4), :dig_up(2)]
   watered: List<Move> = if month == 26 { [:water(2)] } else { [] }
   var game = game_after(first_sale, month: month)
@@ -44,7 +46,7 @@ test "a side shoot is a parent in time if it's planted by month 26" {
 
 // An ancestor bought in month 26 has time for three seedlings, with one bunch each: 180 coins.
 test "she doesn't send you to the forager once the fee is unlikely to be earned back" {
-  expect advise(play_until(0, :plants_only_clones, 21)) == :recover(:moss)
+  expect advise(play_until(0, :plants_only_clones, 21)) == :buy_parent(:with_shield(:moss))
   expect advise(play_until(0, :plants_only_clones, each(22..=25))) == :skip_the_forager
   expect advise(play_until(0, :plants_only_clones, each(26, 27))) == :wind_down
 }
@@ -63,7 +65,7 @@ test "her first lesson is about the bunch with the highest price, whatever the t
 }
 
 test "she notices when there's no parent with four sets" {
-  expect advice_after([:dig_up(1), :dig_up(3)]) == :find_a_parent(4)
+  expect advice_after([:dig_up(1), :dig_up(3)]) == :buy_parent(:with_sets(4))
 }
 
 test "she advises against the fee when every parent with two sets, or with four, is gone" {
@@ -90,7 +92,7 @@ test "a resistance that only seedless plants have is as good as lost" {
   // Variety 4 gets Moss from Old Stony, which is then dug up. It has no Clay for Black Streak.
   bred: List<Move> = [:water(2), :cross(2, 3), :plant_seedling(4, 4), :dig_up(2)]
   expect advice_after(bred, month: 10) == :spread(4)
-  expect advice_after(bred, month: 19) == :recover(:moss)
+  expect advice_after(bred, month: 19) == :buy_parent(:with_shield(:moss))
 }
 
 test "she doesn't send you to the forager for a set that a parent in the tray has" {

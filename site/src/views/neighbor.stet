@@ -33,13 +33,13 @@ fn in_words(advice: Advice) -> Text {
     :cross =>
       "Nobody pays much for seeds. Pick a plant with two sets, and Cross it with one that has four."
     :cross_next_month => "That wasn't the seedling you need. You can cross again next month."
-    :find_a_parent(sets) => "A seedless banana needs a parent with {sets} sets. Pick an empty bed to see what you can get."
     :plant_seedling => "There's a seedless one in your seed tray that's worth a bed, even if you have to dig something up."
     :plant_parent(id) => "{session.game.variety(id).name}, in your seed tray, is the parent that you're missing. Plant it before your next cross."
-    :breed_resistance => "Your seedless plants can't breed their way out. Go back to the seedy ones, and cross for three sets with every shield."
-    :cross_for_shields =>
+    :cross_for_shields(grows_seedless: true) => "Your seedless plants can't breed their way out. Go back to the seedy ones, and cross for three sets with every shield."
+    :cross_for_shields(grows_seedless: false) =>
       "Blight has come. Cross your seedy plants for three sets with every shield."
-    :recover(set) => "None of your fertile plants has the {set.label} set. Pick an empty bed: the forager sells {ancestor_with(set).name} for {forager_fee}."
+    :buy_parent(:with_sets(sets)) => "A seedless banana needs a parent with {sets} sets. Pick an empty bed to see what you can get."
+    :buy_parent(:with_shield(set)) => "None of your fertile plants has the {set.label} set. Pick an empty bed: the forager sells {ancestor_with(set).name} for {forager_fee}."
     :skip_the_forager => "The forager's fee is unlikely to pay this late. Sell what you have."
     :beware(blight) =>
       "They have {blight.label} in the next valley. I wouldn't dig up any wild plants just now."
