@@ -1,5 +1,5 @@
 import ../testing/games { skip_to, tend_until, the_end, two_new_bananas }
-import ../testing/gardener { Foresight, play_for_feasts, play_until }
+import ../testing/gardener { Plan, attempt, play_until, sell_by_price }
 import ./accounts { takings_in }
 
 test "a customer's best offer is for the bunch that they like most, and is what they pay" {
@@ -21,13 +21,17 @@ test "a tip can make a lower price the best offer" {
     == some((5, 10, 20))
 }
 
-// These play whole games, to check that the land's price rewards what the game is about.
-fn savings(foresight: Foresight) -> List<Int> {
-  minds_tips = each(false, true)
-  List.filled_by(
-    16,
-    seed => play_until(u32(seed), foresight, the_end, minds_tips: minds_tips).coins,
-  )
+fn sell_by_best_offer(edit game: Game) {
+  for customer in game.customers().sorted_by(one => -(best_offer(game, one)?.total() else 0)) {
+    if best_offer(game, customer) is some(offer) { attempt(edit game, :sell(offer.bed, customer)) }
+  }
+}
+
+// These play whole games, to check that the land's price rewards what the game is about, whether
+// or not the gardener goes after tips.
+fn savings(plan: Plan) -> List<Int> {
+  sell = if each(false, true) { sell_by_best_offer } else { sell_by_price }
+  List.filled_by(16, seed => play_until(u32(seed), plan, the_end, sell: sell).coins)
 }
 
 test "neither wild bananas nor a garden of one clone pays for the land" {
@@ -61,7 +65,7 @@ test "as many bunches are at stake in month 30 as can then be sold" (seed: u32, 
 
 test "breeding for the feasts can make a Master Breeder in every valley, and the takings add up" {
   valley = each(0..8)
-  game = play_for_feasts(u32([8, 1, 82, 179, 28, 29, 46, 31][valley]))
+  game = play_until(u32([8, 1, 82, 179, 28, 29, 46, 31][valley]), :breeds_for_feasts, the_end)
   expect Int(game.valley()) == valley and is_master_breeder(game)
 
   // Clearing two beds is all that this gardener pays for.

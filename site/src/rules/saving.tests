@@ -2,8 +2,8 @@
 import json
 
 import ../testing/games { the_end }
-import ../testing/gardener { Foresight, play_until }
-import ../testing/old_saves { before_feasts, first_release, without_tips }
+import ../testing/gardener { Plan, play_until }
+import ../testing/old_saves { before_feasts, first_release, play_without_tips }
 import ./game { Game }
 
 fn loads_with(written: Str, edited: Str) -> Bool {
@@ -18,15 +18,13 @@ test "a game that the first release saved still loads" {
 }
 
 test "but for tips, the same seed and moves give the same game as before there were feasts" {
-  expect without_tips(play_until(1, :expects_both_blights, 14)) == json.decode<Game>(before_feasts)
-  expect List.filled_by(
-    8,
-    seed => without_tips(play_until(u32(seed), :expects_both_blights, the_end)).coins,
-  ) == [2088, 1750, 1226, 1607, 1380, 1725, 1972, 2332]
+  expect play_without_tips(1, 14) == json.decode<Game>(before_feasts)
+  expect List.filled_by(8, seed => play_without_tips(u32(seed), the_end).coins)
+    == [2088, 1750, 1226, 1607, 1380, 1725, 1972, 2332]
 }
 
 test "a game that was really played reads back as it was" {
-  game = play_until(3, each(Foresight.all), each(2, 11, the_end))
+  game = play_until(3, each(Plan.all), each(2, 11, the_end))
   expect json.decode<Game>(json.encode(game)) == game
 }
 

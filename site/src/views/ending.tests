@@ -4,8 +4,8 @@ import test_tabs { BrowserTab, css, open_tab, wait }
 import ../rules/game { Game }
 import ../rules/moves { Move }
 import ../testing/games { birthday_game, game_after, skip_to, the_end, wedding_game }
-import ../testing/gardener { play_for_feasts, play_until }
-import ../testing/old_saves { before_feasts, with_coins, without_tips }
+import ../testing/gardener { play_until }
+import ../testing/old_saves { before_feasts, play_without_tips, with_coins }
 import ../testing/page {
   miss, open_after, open_game, save_in_another_tab, saved_game, stale_notice,
 }
@@ -54,7 +54,7 @@ test "the crowd cheers for 1,500 coins, and not for 1,499" with test_tabs {
 }
 
 test "Count the coins asks before it throws away two bunches that would win" with test_tabs {
-  game = without_tips(play_until(11, :expects_both_blights, 30))
+  game = play_without_tips(11, 30)
   tab = open_game(game)
   tab.click("Count the coins")
   expect tab.is_visible("2 bunches could still be sold.")
@@ -232,7 +232,7 @@ test "a Master Breeder needs the land and all three feasts" with test_tabs {
     (0, 1500, "wedding"),
   )
 
-  tab = ending_of(with_coins(play_for_feasts(seed), coins))
+  tab = ending_of(with_coins(play_until(seed, :breeds_for_feasts, the_end), coins))
   expect tab.texts(css(".feasts b")).map(outcome => outcome == "Missed")
     == Feast.all.map(feast => missed == feast.name)
   expect tab.has_text(css("dialog"), "Master Breeder") == (coins == 1500 and missed is none)

@@ -53,7 +53,8 @@ pub spec fn has_a_seedless_plant(game: Game) -> Bool {
 
 // A cross is left by month 27, which is the last that can bear fruit, and so are its parents.
 spec fn can_still_cross(game: Game) -> Bool {
-  (game.month < 27 or (game.month == 27 and not game.has_crossed)) and has_every_parent_in_time(game)
+  (game.month < 27 or (game.month == 27 and not game.has_crossed))
+    and has_every_parent_in_time(game)
 }
 
 spec fn has_every_parent_in_time(game: Game) -> Bool {
