@@ -4,7 +4,8 @@ import ../game { Game }
 import ../market { bunches_at_stake, is_order_at_stake }
 import ../moves { BedId, Move }
 import ./changes { the_months_allowances_last_until_its_end }
-import ./permission { is_ripe, is_waiting, is_wanted, the_tally_is_true }
+import ./permission { is_ripe, is_waiting, is_wanted }
+import ./tally { the_tally_is_true }
 import ./trial { after }
 
 pub proof fn a_bunch_is_at_stake_just_when_it_has_a_last_buyer(game: Game) {

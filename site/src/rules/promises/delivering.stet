@@ -4,7 +4,8 @@ import ../game { Game }
 import ../market { delivery_offer }
 import ../moves { BedId, Move }
 import ../plant { Plant }
-import ./permission { feast_of, hands_delivered, is_filled, is_ripe, the_tally_is_true }
+import ./permission { is_ripe }
+import ./tally { feast_of, hands_delivered, is_filled, the_tally_is_true }
 import ./trial { after, after_all }
 
 spec fn prize_of(feast: Feast) -> Int {

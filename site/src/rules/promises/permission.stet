@@ -1,10 +1,10 @@
 // When a move is allowed. Most of the other promises would hold of a game that refused every move.
 import ../customers { Customer }
-import ../feasts { Feast }
 import ../fruit { fruit_of }
 import ../game { Game }
 import ../moves { BedId, Move }
 import ../notebook { VarietyId }
+import ./tally { feast_of, is_filled, the_tally_is_true }
 import ./trial { after }
 
 pub spec fn is_thriving(game: Game, bed: BedId) -> Bool {
@@ -32,29 +32,6 @@ pub spec fn is_lost(game: Game, id: VarietyId) -> Bool {
   every bed in game.beds {
     if bed is :planted(plant) { plant.variety != id }
   }
-}
-
-pub spec fn feast_of(month: Int) -> Feast? {
-  match month {
-    2..=9 => :birthday
-    10..=18 => :festival
-    19..=30 => :wedding
-    else => none
-  }
-}
-
-pub spec fn hands_delivered(game: Game, feast: Feast) -> Int {
-  game.deliveries.filter(it => feast_of(it.month) == feast).sum(it => Int(it.hands))
-}
-
-pub spec fn is_filled(game: Game, feast: Feast) -> Bool {
-  hands_delivered(game, feast) >= if feast == :wedding { 18 } else { 12 }
-}
-
-// The card and the ending go by these two functions.
-pub proof fn the_tally_is_true(game: Game, feast: Feast) {
-  claim feast.hands_from(game.deliveries) == hands_delivered(game, feast)
-  claim game.has_filled(feast) == is_filled(game, feast)
 }
 
 // This month's order is unfilled, and its host gives five stars to the bed's fruit.

@@ -1,7 +1,8 @@
 // Why a move is refused. The page shows the reason, and a player acts on it.
 import ../game { Game }
 import ../moves { BedId, Move, Refusal }
-import ./permission { feast_of, is_filled, is_lost, is_ripe, is_waiting }
+import ./permission { is_lost, is_ripe, is_waiting }
+import ./tally { feast_of, is_filled }
 
 spec fn is_bare(game: Game, bed: BedId) -> Bool { game.beds[bed] is not :planted(_) }
 

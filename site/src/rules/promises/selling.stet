@@ -80,7 +80,7 @@ pub proof fn no_bunch_beats_the_best_offer(game: Game, bed: BedId, customer: Cus
 
 // A customer's price is the same for any two bunches of one size that have the same sweetness,
 // starch and seeds, whatever plants bore them, even in different games.
-pub proof fn pedigree_earns_nothing(
+pub proof fn pedigree_never_changes_the_price(
   one: Game,
   one_bed: BedId,
   other: Game,
@@ -95,7 +95,7 @@ pub proof fn pedigree_earns_nothing(
 }
 
 // So is all that they pay, tip included, if they've bought the same fruits in both games.
-pub proof fn pedigree_earns_no_tip(
+pub proof fn pedigree_never_changes_the_total_paid(
   one: Game,
   one_bed: BedId,
   other: Game,
