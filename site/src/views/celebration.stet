@@ -5,7 +5,7 @@ import ../art/people { Person }
 import ../rules/customers { Customer }
 import ../rules/feasts { Feast }
 import ../session
-import ./order_card { title_of }
+import ./phrases { title_of }
 
 table cheer_for(feast: Feast) -> Str {
   :birthday => "The best birthday I've ever had!"

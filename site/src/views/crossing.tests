@@ -12,7 +12,7 @@ test "the forecast counts the seedlings' sets for each partner" {
   expect tab.texts(css(".sum b")) == ["Half of 2 + half of 4 = 3 sets"]
   tab.click(css("#partner-3"))
   expect tab.texts(css(".sum b")) == ["Half of 2 + half of 2 = 2 sets"]
-  expect tab.count(css("dialog .mark")) == 4 and tab.count(css(".odds")) == 0
+  expect tab.count(css("dialog .ring")) == 4 and tab.count(css(".odds")) == 0
 }
 
 test "the forecast gives the odds against each blight that has arrived" {
@@ -55,13 +55,13 @@ test "a seedless plant can't be either parent" {
   tab = open_after(first_harvest)
   tab.click("Cross")
   tab.click(css("#partner-5"))
-  expect tab.is_disabled("Pollinate") and tab.count(css("dialog .mark")) == 0
+  expect tab.is_disabled("Pollinate") and tab.count(css("dialog .ring")) == 0
   tab.press("escape")
   select_bed(tab, 5)
   expect tab.is_disabled("Cross") and tab.is_visible("Three sets can't be halved.")
 }
 
-test "the forecast says whether there will be seeds, and marks each likely flavor" {
+test "the forecast says whether there will be seeds, and rings each likely flavor" {
   tab = open_after([])
   tab.click("Cross")
   expect tab.has_text(css(".sum"), "Seedless, and the end of its line.")
@@ -70,7 +70,7 @@ test "the forecast says whether there will be seeds, and marks each likely flavo
 
   // Honey or Nectar, with Stone or Moss, averages 5 and 6, 6 and 3, 5 and 7, or 6 and 4.
   for (x, y) in [(174, 122), (202, 206), (174, 94), (202, 178)] {
-    expect tab.count(css("dialog .mark[cx='{x}'][cy='{y}']")) == 1
+    expect tab.count(css("dialog .ring[cx='{x}'][cy='{y}']")) == 1
   }
 }
 

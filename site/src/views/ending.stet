@@ -12,8 +12,7 @@ import ../rules/genetics { is_fertile }
 import ../rules/market { is_master_breeder, land_price }
 import ../rules/notebook { VarietyId }
 import ../session
-import ./order_card { title_of }
-import ./plant_card { origin_of }
+import ./phrases { origin_of, title_of }
 import ./sets { Beads }
 import ./takings { Takings }
 

@@ -3,6 +3,7 @@ import ../art/people { Head }
 import ../rules/customers { Customer }
 import ../rules/fruit { Flavor, top_level }
 import ../session
+import ./phrases { title_of }
 
 // A ring can be on any point, so the rows are far enough apart for a name to go between two rings.
 const step = 28
@@ -30,7 +31,7 @@ pub view FlavorMap(flavors: [Flavor], caption: Str, is_guess: Bool = false) {
       }
       for i, flavor in flavors key i {
         <circle
-          class="mark"
+          class="ring"
           class.guess={is_guess}
           cx={across(flavor.sweetness)}
           cy={down(flavor.starch)}
@@ -41,7 +42,7 @@ pub view FlavorMap(flavors: [Flavor], caption: Str, is_guess: Bool = false) {
     <figcaption>
       {caption}
       if order is some(open) {
-        <b>"{open.host.label}'s {open.feast.name} takes seedless fruit in the diamond."</b>
+        <b>"{title_of(open)} takes seedless fruit in the diamond."</b>
       }
     </figcaption>
   </figure>

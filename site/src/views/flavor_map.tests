@@ -7,10 +7,10 @@ import ../testing/page { open_after, open_game, select_bed }
 with test_tabs
 
 fn ring(tab: BrowserTab) -> List<Text> {
-  ["cx", "cy"].filter_map(name => tab.attribute(css(".bed-panel .mark"), name))
+  ["cx", "cy"].filter_map(name => tab.attribute(css(".bed-panel .ring"), name))
 }
 
-test "the ring marks the guess until a tasting, and then sits one square to the right of Mina" {
+test "the ring is at the guess until a tasting, and then sits one square to the right of Mina" {
   // Honey Finger is guessed at sweetness 9 and starch 4, and has 9 and 3. Mina wishes for 8 and 3.
   tab = open_after([])
   expect ring(tab) == ["286", "178"]
@@ -32,11 +32,11 @@ test "an untasted Recipe's ring is called a guess, and moves into the diamond wh
   // These are sweetness 7 with starch 4, and then with starch 3.
   select_bed(tab, 6)
   expect tab.texts(css(".flavor-map figcaption")) == ["{guess} {promise} {rest}"]
-  expect ring(tab) == ["230", "178"] and tab.count(css(".mark.guess")) == 1
+  expect ring(tab) == ["230", "178"] and tab.count(css(".ring.guess")) == 1
   tab.click("Taste bed 6")
   tab.press("escape")
   expect tab.texts(css(".flavor-map figcaption")) == ["The ring is this fruit. {rest}"]
-  expect ring(tab) == ["230", "206"] and tab.count(css(".mark.guess")) == 0
+  expect ring(tab) == ["230", "206"] and tab.count(css(".ring.guess")) == 0
 }
 
 test "in every bed, a ring is either the real fruit or is drawn and described as a guess" {
@@ -58,7 +58,7 @@ test "in every bed, a ring is either the real fruit or is drawn and described as
     expect is_guess or ring(tab) == ["{across(flavor.sweetness)}", "{down(flavor.starch)}"]
     expect tab.has_text(words, "is this fruit") == not is_guess
     expect tab.has_text(words, guess) == is_guess
-      and (tab.count(css(".mark.guess")) == 1) == is_guess
+      and (tab.count(css(".ring.guess")) == 1) == is_guess
     expect tab.has_text(words, promise) == (is_guess and is_marked)
   }
 }
@@ -83,11 +83,11 @@ test "no ring touches a name, in a forecast that has rings above, below and on t
   tab.click("Cross")
   tab.click(css("#partner-4"))
   wait(1s)
-  rings = tab.count(css("dialog .mark"))
+  rings = tab.count(css("dialog .ring"))
   expect rings >= 10
   names = Customer.all.map(one => tab.bounding_box(css("dialog .wish-{one.name} .name")))
   for number in 1..=rings {
-    box = tab.bounding_box(css("dialog .mark:nth-of-type({number})"))
+    box = tab.bounding_box(css("dialog .ring:nth-of-type({number})"))
     expect not names.any(name => name.overlaps(box))
   }
 }

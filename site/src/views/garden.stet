@@ -114,7 +114,7 @@ view Drops(filled: Int, of: Int) {
   </span>
 }
 
-pub fn progress_of(plant: Plant) -> Text {
+fn progress_of(plant: Plant) -> Text {
   if plant.stage == :ripe { return "Ripe, {plant.hands().with_noun("hand", "hands")}" }
   if plant.is_thirsty() { return "Too dry to grow" }
   "Ripe in {plant.stage.months_to_fruit.with_noun("month", "months")}"

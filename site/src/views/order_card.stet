@@ -2,14 +2,13 @@
 import icons { Icon }
 
 import ../art/people { Head }
-import ../rules/feasts { Order, feast_in }
+import ../rules/feasts { feast_in }
 import ../rules/market { Offer, best_delivery, delivery_offer }
 import ../rules/moves { BedId }
 import ../session
 import ./move_button { MoveButton }
+import ./phrases { title_of }
 import ./sets { Beads }
-
-pub fn title_of(order: Order) -> Text { "{order.host.label}'s {order.feast.name}" }
 
 pub view OrderCard() {
   feast = feast_in(session.game.month) else return

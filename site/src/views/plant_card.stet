@@ -11,6 +11,7 @@ import ./flavor { FlavorBars }
 import ./flavor_map { FlavorMap }
 import ./move_button { MoveButton }
 import ./order_card { DeliverButton }
+import ./phrases { origin_of }
 import ./roadside { Offers }
 import ./sets { Traits, SetCards }
 
@@ -60,11 +61,6 @@ fn about_the_ring(variety: Variety) -> Text {
   }
 
   guess
-}
-
-pub fn origin_of(variety: Variety) -> Text {
-  parents = variety.parents else return "Wild ancestor"
-  "{session.game.variety(parents.mother).name} × {session.game.variety(parents.father).name}"
 }
 
 view ShootButton(from: BedId) {

@@ -3,7 +3,7 @@ import ../rules/blight { Blight, blights_in }
 import ../rules/genetics { ChromosomeSet, Genome, is_fertile }
 import ../session
 
-pub table color_of(set: ChromosomeSet) -> Literal {
+table color_of(set: ChromosomeSet) -> Literal {
   :honey  => "#ffc233"
   :nectar => "#ff9f6b"
   :stone  => "#b4bcc6"
@@ -19,7 +19,7 @@ pub table color_of(set: ChromosomeSet) -> Literal {
 }
 
 // Nobody knows which set resists a blight until it has arrived.
-pub fn known_resistance(set: ChromosomeSet) -> Blight? {
+fn known_resistance(set: ChromosomeSet) -> Blight? {
   blights_in(session.game.month).first_where(blight => session.game.valley().shield(blight) == set)
 }
 

@@ -7,7 +7,7 @@ import ../rules/accounts { earned_by }
 import ../rules/genetics { ChromosomeSet }
 import ../rules/notebook { VarietyId }
 import ../session
-import ./plant_card { origin_of }
+import ./phrases { origin_of }
 import ./sets { Beads }
 
 // The fruit's figures are blank until it has been tasted.
