@@ -1,11 +1,31 @@
 import test_tabs { BrowserTab, css, wait }
 
+import ./rules/game { Game }
 import ./rules/moves { Move }
 import ./testing/games { first_harvest, wedding_game }
 import ./testing/gardener { play_until }
 import ./testing/page { open_after, open_game, select_bed }
 
 with test_tabs
+
+test "README.md's steps lead to a seedless banana in every valley" {
+  set_time_limit(2m)
+  seed = each(0..8)
+  tab = open_game(Game(u32(seed)))
+  tab.click("Cross")
+  expect tab.has_text(css("dialog h2"), "Honey Finger") and tab.is_checked(css("#partner-2"))
+  expect tab.is_visible("Half of 2 + half of 4 = 3 sets")
+  plant = css(".seedling:nth-child({seed % 3 + 1}) button")
+  for target in ["Pollinate", plant, "Back to the garden", "Water bed 5"] { tab.click(target) }
+  for _ in 0..3 {
+    wait(1s)
+    tab.click("Next month")
+  }
+
+  expect tab.texts(css(".date b, #bed-5 small")) == ["April", "Ripe, 6 hands"]
+  tab.click("Taste bed 5")
+  expect tab.has_text(css(".note"), "Not one seed!")
+}
 
 test "a full garden fits a phone, where choosing a bed brings its buttons into view" {
   tab = open_game(play_until(1, :expects_both_blights, 12))

@@ -1,6 +1,6 @@
 import json
 
-import ../testing/games { play_all, skip_to }
+import ../testing/games { game_after, play_all, skip_to }
 
 fn Game.earn(edit self, coins: Size) {
   @sales += List.filled(coins, Sale { month: @month, customer: :mina, variety: 0, coins: 1 })
@@ -116,6 +116,12 @@ test "a seedling is planted once, and if it has three sets it spreads only by sh
   skip_to(edit game, 6)
   expect game.refusal(:cross(4, 0)) == :sterile and game.refusal(:cross(0, 4)) == :sterile
   expect game.refusal(:plant_shoot(4, 5)) is none
+}
+
+test "README.md's moves give a seedless bunch in April, in any new game" (seed: u32) {
+  moves: List<Move> = [:cross(0, 1), :plant_seedling(each(4, 5, 6), 4), :water(4)]
+  game = game_after(moves, month: 4, seed: seed)
+  expect game.refusal(:taste(4)) is none and game.variety_in(4)?.fruit().seeds == 0
 }
 
 test "the forager sells only wild ancestors" {
